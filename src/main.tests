@@ -16,12 +16,30 @@ fn send(connection: Str, lines: [Str]) -> List<Text> {
   reply.bytes().utf8_lossy().lines().map(line => "{line}")
 }
 
+// A request for two nights from the 1st of March.
+fn search(id: Str, city: Str = "Lisbon", guests: Str = "40,38") -> Text {
+  `{"type":"search","id":"`
+    + id
+    + `","city":"`
+    + city
+    + `","check_in":"2027-03-01","nights":2,"guests":[`
+    + guests
+    + "]}"
+}
+
 test "a search finds its city's hotels, however the name is capitalized" {
   with_server(lisbon, () => {
-    expect send("site", [`{"type":"search","id":"a","city":"LISBON"}`])
-      == [`{"type":"done","id":"a","hotels":2}`]
-    expect send("site", [`{"type":"search","id":"b","city":"Atlantis"}`])
-      == [`{"type":"done","id":"b","hotels":0}`]
+    expect send("site", [search("a", city: "LISBON")]) == [`{"type":"done","id":"a","hotels":2}`]
+    expect send("site", [search("b", city: "Atlantis")]) == [`{"type":"done","id":"b","hotels":0}`]
+  })
+}
+
+test "an invalid search is refused, and the connection carries on" {
+  with_server(lisbon, () => {
+    expect send("site", [search("a", guests: "9"), search("b", city: "Atlantis")]) == [
+      `{"type":"refused","id":"a","reason":"invalid","message":"\"guests\": must include an adult"}`,
+      `{"type":"done","id":"b","hotels":0}`,
+    ]
   })
 }
 
@@ -35,7 +53,7 @@ test "a line that isn't a request closes the connection" {
 
 test "a shutdown doesn't wait for an idle client" {
   with_server(lisbon, () => {
-    _ = send("site", [`{"type":"search","id":"a","city":"Atlantis"}`])
+    _ = send("site", [search("a", city: "Atlantis")])
     since = checkpoint()
     send_sigterm()
     expect since.exit_codes() == [0]

@@ -1,24 +1,51 @@
 // The messages on a connection. Each is one line of JSON.
 import json { Json }
+import time { Date }
 import ./hotel { Name }
+import ./stay { InvalidStay, NightCount, Party, Stay }
 
 // The caller's name for a search, which every reply about that search repeats.
 pub type SearchId = Name
 
-pub type Request = search(Query)
-pub Request is Json { tag = :member("type") }
+// ## Requests
 
-pub data Query { id: SearchId, city: Name }
+type Message = search(SearchFields)
+Message is Json { tag = :member("type") }
 
-pub type Reply = done(Ending) | closing(Closing)
+data SearchFields { id: SearchId, city: Name, check_in: Date, nights: NightCount, guests: Party }
+
+// The least that a line must have for the server to answer it and carry on.
+data Envelope is Json { id: SearchId }
+
+pub data Query { id: SearchId, city: Name, stay: Stay }
+pub type Request = search(Query) | invalid(id: SearchId, why: Text)
+
+// Returns none if the line has no id that a refusal could name.
+pub fn parse(line: [u8]) -> Request? {
+  message = json.decode_strict<Message>(line) catch e {
+    envelope = try json.try_decode<Envelope>(try line.utf8())
+    return :invalid(envelope.id, e.public_message())
+  }
+
+  :search(fields) = message
+  SearchFields { id, city, check_in, nights, guests } = fields
+  wanted = Stay(check_in, nights, guests) catch e { return :invalid(id, explain(e)) }
+  :search(Query { id, city, stay: wanted })
+}
+
+table explain(problem: InvalidStay) -> Str {
+  :no_adult => `"guests": must include an adult`
+  :too_late => `"check_in": the stay must end before the year 10000`
+}
+
+// ## Replies
+
+pub type Reply = done(Ending) | refused(Refusal) | closing(Closing)
 pub Reply is Json { tag = :member("type") }
 
 pub data Ending { id: SearchId, hotels: Int }
+pub type RefusalReason = invalid
+pub data Refusal { id: SearchId, reason: RefusalReason, message: Text }
 pub data Closing { reason: Text }
-
-// Returns none if the line isn't a request.
-pub fn parse(line: [u8]) -> Request? {
-  json.decode_strict<Request>(line) catch _ { return none }
-}
 
 pub fn Reply.line(self) -> Text { json.encode(self) + "\n" }

@@ -3,7 +3,7 @@ import net
 import tasks
 import server/listener
 import ./catalog { Catalog }
-import ./protocol { Closing, Ending, Reply }
+import ./protocol { Closing, Ending, Refusal, Reply }
 
 const max_line_size = 64 << 10
 
@@ -19,8 +19,12 @@ pub fn handle_connection(edit connection: listener.Connection, hotels: Catalog) 
     line = connection.read_line(max_line_size)
 
     // A bad line closes the connection, since the client may be speaking some other protocol.
-    :search(query) = protocol.parse(line) else return connection.send(closing_line("bad_request"))
-    reply = Reply.done(Ending { id: query.id, hotels: hotels.hotels_in(query.city).size })
+    request = protocol.parse(line) else return connection.send(closing_line("bad_request"))
+    reply: Reply = match request {
+      :search(query) => :done(Ending { id: query.id, hotels: hotels.hotels_in(query.city).size })
+      :invalid(id, why) => :refused(Refusal { id, reason: :invalid, message: why })
+    }
+
     connection.send(reply.line())
   }
 }
