@@ -4,7 +4,7 @@ import server/scenarios { checkpoint, send_sigterm, start, write_bytes }
 with scenarios
 
 const arguments = ["--listen", "127.0.0.1:8090", "--hotels", "hotels.json"]
-const lisbon = `{"hotels":[{"id":"alfama","city":"Lisbon"},{"id":"baixa","city":"Lisbon"}]}`
+const lisbon = `{"hotels":[{"id":"alfama","city":"Lisbon","rooms":[]},{"id":"baixa","city":"Lisbon","rooms":[]}]}`
 
 fn with_server(file: Str, scenario: fn()) {
   scenarios.run(main, settings: arguments, files: [("hotels.json", file.bytes)], scenario)

@@ -8,7 +8,7 @@ import subprocess
 PORT = int(os.environ["PORT"])
 
 with open("hotels.json", "w") as file:
-    json.dump({"hotels": [{"id": "alfama", "city": "Lisbon"}]}, file)
+    json.dump({"hotels": [{"id": "alfama", "city": "Lisbon", "rooms": []}]}, file)
 
 command = [os.environ["PROGRAM"], "--listen", f"127.0.0.1:{PORT}", "--hotels", "hotels.json"]
 server = subprocess.Popen(command, stdout=subprocess.PIPE)

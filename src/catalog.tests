@@ -1,0 +1,34 @@
+const good = """
+  \{"hotels": [
+    \{"id": "alfama", "city": "Lisbon", "rooms": [
+      \{"id": "double", "sleeps": 2, "rates": [
+        \{"first": "2027-03-01", "last": "2027-03-05", "price": 9000, "available": 3},
+        \{"first": "2027-03-06", "last": "2027-03-09", "price": 9500, "available": 3}]},
+      \{"id": "single", "sleeps": 1, "rates": []}]},
+    \{"id": "ribeira", "city": "Porto", "rooms": []},
+    \{"id": "baixa", "city": "lisbon", "rooms": []}]}
+  """
+
+// Returns why the good file is refused, once a part of it has been replaced.
+fn complaint(part: Str, replacement: Str) -> Text {
+  _ = json.decode_strict<File>(good.replace(part, replacement)) catch e {
+    return e.public_message()
+  }
+
+  "it was accepted"
+}
+
+test "hotels are found by city" {
+  hotels = Catalog(json.decode_strict<File>(good))
+  expect hotels.hotels_in("LISBON").map(each => each.id) == ["alfama", "baixa"]
+  expect hotels.hotels_in("Faro").is_empty()
+}
+
+test "a file that's ambiguous or out of range is refused" {
+  expect complaint("baixa", "alfama").contains("two hotels")
+  expect complaint("single", "double").contains("two rooms")
+  expect complaint("03-06", each("03-05", "02-01")).contains("overlap")
+  expect complaint("03-09", "03-02").contains("before")
+  expect complaint("9500", each("-1", "95.5", "10000000001")).contains("price")
+  expect complaint(`"sleeps": 1`, `"sleeps": 0`).contains("sleeps")
+}
