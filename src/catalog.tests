@@ -5,7 +5,12 @@ const good = """
         \{"first": "2027-03-01", "last": "2027-03-05", "price": 9000, "available": 3},
         \{"first": "2027-03-06", "last": "2027-03-09", "price": 9500, "available": 3}]},
       \{"id": "single", "sleeps": 1, "rates": []}]},
-    \{"id": "ribeira", "city": "Porto", "rooms": []},
+    \{"id": "ribeira", "city": "Porto", "rooms": [],
+      "child_charges": [\{"from_age": 2, "price": 500}, \{"from_age": 12, "price": 900}],
+      "free_nights": [
+        \{"nth": 4, "first": "2027-01-01", "last": "2027-01-31"},
+        \{"nth": 7, "first": "2027-06-01", "last": "2027-06-30"}],
+      "fees": [\{"name": "city tax", "amount": 200, "per": "adult_night"}]},
     \{"id": "baixa", "city": "lisbon", "rooms": []}]}
   """
 
@@ -31,4 +36,8 @@ test "a file that's ambiguous or out of range is refused" {
   expect complaint("03-09", "03-02").contains("before")
   expect complaint("9500", each("-1", "95.5", "10000000001")).contains("price")
   expect complaint(`"sleeps": 1`, `"sleeps": 0`).contains("sleeps")
+  expect complaint(`"from_age": 12`, `"from_age": 2`).contains("order of age")
+  expect complaint("06-01", "01-31").contains("free-night")
+  expect complaint(`"nth": 4`, `"nth": 1`).contains("nth")
+  expect complaint("adult_night", "week").contains("per")
 }

@@ -1,0 +1,66 @@
+// What one hotel charges for one stay, piece by piece, before the party is divided among rooms.
+import ./hotel { Cents, Fee, Hotel, RoomType }
+import ./stay { Age, Stay, is_adult }
+import ./vacancy { Vacancy }
+
+pub type Tariff {
+  pub readonly hotel: read Hotel,
+  pub readonly stay: read Stay,
+  pub readonly vacancies: List<Vacancy>,
+  pub readonly is_free: List<Bool>,  // one for each night
+}
+  claim @is_free.size == @stay.nights.size
+  claim every each in @vacancies { each.prices.size == @stay.nights.size }
+
+pub fn Tariff.new(hotel: Hotel, stay: Stay) -> Tariff {
+  claim identical(result.hotel, hotel) and identical(result.stay, stay)
+
+  is_free = List.filled_by(stay.nights.size, night => is_free_night(hotel, stay, night))
+  Tariff { hotel, stay, vacancies: vacancy.find_all(hotel, stay), is_free }
+}
+
+// The first night is night 0.
+fn is_free_night(hotel: Hotel, stay: Stay, night: Size) -> Bool {
+  date = stay.nights[night]
+  hotel.free_nights.any(offer => offer.first <= date <= offer.last and (night + 1) % offer.nth == 0)
+}
+
+pub fn Tariff.paid_nights(self) -> Size { @is_free.count(is_free => not is_free) }
+
+// The price of a room for the whole stay, before extra adults, children and fees.
+pub fn Tariff.base_price(self, vacancy: Vacancy) -> Int {
+  var total = 0
+  for night, price in vacancy.prices {
+    if not @is_free[night] { total += price }
+  }
+
+  total
+}
+
+// What a room's extra adults pay for a night.
+pub fn extra_adult_charge(room: RoomType, adults: Size) -> Int {
+  claim result >= 0
+
+  max(adults - room.included_adults, 0) * room.extra_adult
+}
+
+// What a guest pays for a night as a child, in any room. One who is too young for every charge
+// stays free.
+pub fn Tariff.child_charge(self, age: Age) -> Cents {
+  if is_adult(age) { return 0 }
+  @hotel.child_charges.last_where(charge => charge.from_age <= age)?.price else 0
+}
+
+// Fees are due on free nights too.
+pub fn Tariff.fee_amount(self, fee: Fee, room_count: Size) -> Int {
+  fee.amount * match fee.per {
+    :stay => 1
+    :room => room_count
+    :room_night => room_count * @stay.nights.size
+    :adult_night => @stay.adult_count() * @stay.nights.size
+  }
+}
+
+pub fn Tariff.fee_total(self, room_count: Size) -> Int {
+  @hotel.fees.sum(fee => @fee_amount(fee, room_count))
+}
