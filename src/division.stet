@@ -1,0 +1,72 @@
+// Puts each guest in one of the planner's rooms. The planner isn't trusted: its answer is checked
+// here every time.
+import ./planner { PlannedRoom }
+import ./stay { Stay, is_adult }
+import ./tariff { Tariff }
+
+// One room. `vacancy` is a position in the tariff's vacancies, and a guest is one in the party.
+pub data Placement { vacancy: Size, guests: List<Size> }
+
+// Returns none if the hotel can't take the party.
+pub fn cheapest(tariff: Tariff) -> List<Placement>? {
+  claim if result is some(rooms) { is_sound(tariff, rooms) }
+
+  rooms = place_guests(tariff.stay, try planner.cheapest_rooms(tariff))
+  if not check(tariff, rooms) { panic("the planner's rooms don't suit the party") }
+  rooms
+}
+
+// Fills the rooms in order, with the adults and the children in the order that they were listed.
+fn place_guests(stay: Stay, plan: [PlannedRoom]) -> List<Placement> {
+  everyone: List<Size> = List.filled_by(stay.ages.size, guest => guest)
+  adults = everyone.filter(guest => is_adult(stay.ages[guest]))
+  children = everyone.filter(guest => not is_adult(stay.ages[guest]))
+
+  var rooms = List<Placement>(), adults_left = adults[..], children_left = children[..]
+  for room in plan {
+    guests = adults_left[..room.adults] + children_left[..room.children]
+    rooms.push(Placement { vacancy: room.vacancy, guests })
+    adults_left = adults_left[room.adults..]
+    children_left = children_left[room.children..]
+  }
+
+  rooms
+}
+
+pub spec fn is_sound(tariff: Tariff, rooms: [Placement]) -> Bool {
+  is_permutation(rooms.flat_map(room => room.guests), range_list(0, tariff.stay.ages.size))
+    and every room in rooms { is_allowed(tariff, rooms, room) }
+}
+
+pub spec fn is_allowed(tariff: Tariff, rooms: [Placement], room: Placement) -> Bool {
+  ages = tariff.stay.ages
+  tariff.vacancies.get(room.vacancy) is some(vacancy)
+    and (every guest in room.guests { guest < ages.size })
+    and room.guests.size <= vacancy.room.sleeps
+    and 1 <= room.guests.count(guest => ages[guest] >= 18) <= vacancy.room.max_adults
+    and rooms.count(other => other.vacancy == room.vacancy) <= vacancy.available
+}
+
+fn check(tariff: Tariff, rooms: [Placement]) -> Bool {
+  claim if result { is_sound(tariff, rooms) }
+
+  placed = rooms.flat_map(room => room.guests).sorted()
+  if placed.size != tariff.stay.ages.size { return false }
+  for at, guest in placed {
+    if guest != at { return false }
+  }
+
+  prove placed == range_list(0, placed.size)
+  rooms.all(room => check_room(tariff, rooms, room))
+}
+
+fn check_room(tariff: Tariff, rooms: [Placement], room: Placement) -> Bool {
+  claim if result { is_allowed(tariff, rooms, room) }
+
+  ages = tariff.stay.ages
+  vacancy = tariff.vacancies.get(room.vacancy) else return false
+  room.guests.all(guest => guest < ages.size)
+    and room.guests.size <= vacancy.room.sleeps
+    and 1 <= room.guests.count(guest => is_adult(ages[guest])) <= vacancy.room.max_adults
+    and rooms.count(other => other.vacancy == room.vacancy) <= vacancy.available
+}
