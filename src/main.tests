@@ -1,10 +1,18 @@
 // These tests run the real main on a simulated network and clock.
-import server/scenarios { checkpoint, send_sigterm, start, write_bytes }
+import json
+import server/scenarios { checkpoint, send_sigterm, write_bytes }
+import ./hotel
+import ./samples { hotel_with, room }
 
 with scenarios
 
 const arguments = ["--listen", "127.0.0.1:8090", "--hotels", "hotels.json"]
-const lisbon = `{"hotels":[{"id":"alfama","city":"Lisbon","rooms":[]},{"id":"baixa","city":"Lisbon","rooms":[]}]}`
+
+// A file of hotels in Lisbon, named h0, h1 and so on, whose double rooms have these prices.
+fn hotels_at(prices: [hotel.Cents]) -> Text {
+  hotels = List.filled_by(prices.size, i => hotel_with([room("double", 2, prices[i])], id: "h{i}"))
+  json.encode(catalog.File { hotels })
+}
 
 fn with_server(file: Str, scenario: fn()) {
   scenarios.run(main, settings: arguments, files: [("hotels.json", file.bytes)], scenario)
@@ -27,24 +35,29 @@ fn search(id: Str, city: Str = "Lisbon", guests: Str = "40,38") -> Text {
     + "]}"
 }
 
-test "a search finds its city's hotels, however the name is capitalized" {
-  with_server(lisbon, () => {
-    expect send("site", [search("a", city: "LISBON")]) == [`{"type":"done","id":"a","hotels":2}`]
-    expect send("site", [search("b", city: "Atlantis")]) == [`{"type":"done","id":"b","hotels":0}`]
+test "a search gets a full price from each hotel in its city" {
+  with_server(hotels_at([9000]), () => {
+    expect send("site", [search("a", city: "LISBON")]) == [
+      `{"type":"offer","id":"a","offer":{"hotel":"h0","price":18000,"rooms":[`
+        + `{"room":"double","guests":[0,1],"nights":[`
+        + `{"date":"2027-03-01","amount":9000,"free":false},`
+        + `{"date":"2027-03-02","amount":9000,"free":false}]}],"fees":[]}}`,
+      `{"type":"done","id":"a"}`,
+    ]
   })
 }
 
 test "an invalid search is refused, and the connection carries on" {
-  with_server(lisbon, () => {
+  with_server(hotels_at([9000]), () => {
     expect send("site", [search("a", guests: "9"), search("b", city: "Atlantis")]) == [
       `{"type":"refused","id":"a","reason":"invalid","message":"\"guests\": must include an adult"}`,
-      `{"type":"done","id":"b","hotels":0}`,
+      `{"type":"done","id":"b"}`,
     ]
   })
 }
 
 test "a line that isn't a request closes the connection" {
-  with_server(lisbon, () => {
+  with_server(hotels_at([9000]), () => {
     reply = write_bytes("site", "hello\n", 1s)
     expect reply.bytes() == `{"type":"closing","reason":"bad_request"}` + "\n"
     expect reply.is_closed()
@@ -52,7 +65,7 @@ test "a line that isn't a request closes the connection" {
 }
 
 test "a shutdown doesn't wait for an idle client" {
-  with_server(lisbon, () => {
+  with_server(hotels_at([9000]), () => {
     _ = send("site", [search("a", city: "Atlantis")])
     since = checkpoint()
     send_sigterm()

@@ -2,6 +2,7 @@
 import json { Json }
 import time { Date }
 import ./hotel { Name }
+import ./offer { Offer }
 import ./stay { InvalidStay, NightCount, Party, Stay }
 
 // The caller's name for a search, which every reply about that search repeats.
@@ -40,10 +41,11 @@ table explain(problem: InvalidStay) -> Str {
 
 // ## Replies
 
-pub type Reply = done(Ending) | refused(Refusal) | closing(Closing)
+pub type Reply = offer(OfferReply) | done(Ending) | refused(Refusal) | closing(Closing)
 pub Reply is Json { tag = :member("type") }
 
-pub data Ending { id: SearchId, hotels: Int }
+pub data OfferReply { id: SearchId, offer: Offer }
+pub data Ending { id: SearchId }
 pub type RefusalReason = invalid
 pub data Refusal { id: SearchId, reason: RefusalReason, message: Text }
 pub data Closing { reason: Text }

@@ -3,7 +3,9 @@ import net
 import tasks
 import server/listener
 import ./catalog { Catalog }
-import ./protocol { Closing, Ending, Refusal, Reply }
+import ./offer
+import ./protocol { Closing, Ending, OfferReply, Query, Refusal, Reply }
+import ./tariff { Tariff }
 
 const max_line_size = 64 << 10
 
@@ -20,13 +22,22 @@ pub fn handle_connection(edit connection: listener.Connection, hotels: Catalog) 
 
     // A bad line closes the connection, since the client may be speaking some other protocol.
     request = protocol.parse(line) else return connection.send(closing_line("bad_request"))
-    reply: Reply = match request {
-      :search(query) => :done(Ending { id: query.id, hotels: hotels.hotels_in(query.city).size })
-      :invalid(id, why) => :refused(Refusal { id, reason: :invalid, message: why })
+    match request {
+      :search(query) => send_offers(edit connection, hotels, query)
+      :invalid(id, why) => {
+        connection.send(Reply.refused(Refusal { id, reason: :invalid, message: why }).line())
+      }
     }
-
-    connection.send(reply.line())
   }
+}
+
+fn send_offers(edit connection: listener.Connection, hotels: Catalog, query: Query) {
+  for hotel in hotels.hotels_in(query.city) {
+    found = offer.cheapest(Tariff(hotel, query.stay)) else continue
+    connection.send(Reply.offer(OfferReply { id: query.id, offer: found }).line())
+  }
+
+  connection.send(Reply.done(Ending { id: query.id }).line())
 }
 
 fn closing_line(reason: Str) -> Text { Reply.closing(Closing { reason }).line() }

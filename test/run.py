@@ -17,7 +17,7 @@ try:
     with socket.create_connection(("127.0.0.1", PORT), timeout=60) as client:
         client.sendall(b'{"type":"search","id":"a","city":"Lisbon",'
                        b'"check_in":"2027-03-01","nights":2,"guests":[40]}\n')
-        assert json.loads(client.makefile().readline()) == {"type": "done", "id": "a", "hotels": 1}
+        assert json.loads(client.makefile().readline()) == {"type": "done", "id": "a"}
     server.terminate()
     assert server.wait(10) == 0
 finally:

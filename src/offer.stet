@@ -1,0 +1,103 @@
+// A hotel's full price for a stay, in the form that the caller gets.
+import json { Json }
+import time { Date }
+import ./division { Placement }
+import ./hotel { Name }
+import ./stay { Stay, is_adult }
+import ./tariff { Tariff, extra_adult_charge }
+
+// The amount covers the room, its extra adults and its children.
+pub data Night { date: Date, amount: Int, free: Bool }
+pub data Room { room: Name, guests: List<Size>, nights: List<Night> }
+pub data Charge { name: Name, amount: Int }
+
+pub type Offer {
+  pub readonly hotel: Name,
+  pub readonly price: Int,
+  pub readonly rooms: List<Room>,
+  pub readonly fees: List<Charge>,
+}
+  // **The amounts add up.**
+  claim @price
+    == @rooms.sum(room => room.nights.sum(night => night.amount)) + @fees.sum(fee => fee.amount)
+
+pub Offer is Json
+
+// Each guest is in exactly one room, and each room has an adult and lists each night once.
+pub spec fn covers(offer: Offer, stay: Stay) -> Bool {
+  is_permutation(offer.rooms.flat_map(room => room.guests), range_list(0, stay.ages.size))
+    and every room in offer.rooms { has_adult(room, stay) and has_every_night(room, stay) }
+}
+
+pub spec fn has_adult(room: Room, stay: Stay) -> Bool {
+  any guest in room.guests { stay.ages.get(guest) is some(age) and age >= 18 }
+}
+
+pub spec fn has_every_night(room: Room, stay: Stay) -> Bool {
+  room.nights.size == stay.nights.size
+    and every i, night in room.nights { night.date == stay.nights[i] }
+}
+
+// Returns the offer for the cheapest division of the party, or none if the hotel can't take it.
+pub fn cheapest(tariff: Tariff) -> Offer? {
+  claim if result is some(offer) { covers(offer, tariff.stay) }
+
+  placements = try division.cheapest(tariff)
+  rooms = price_rooms(tariff, placements)
+  Offer(tariff.hotel.id, rooms, list_fees(tariff, rooms.size))
+}
+
+fn Offer.new(hotel: Name, take rooms: List<Room>, take fees: List<Charge>) -> Offer {
+  claim result.hotel == hotel and result.rooms == old rooms and result.fees == old fees
+
+  price = rooms.sum(room => room.nights.sum(night => night.amount)) + fees.sum(fee => fee.amount)
+  Offer { hotel, price, rooms, fees }
+}
+
+fn list_fees(tariff: Tariff, room_count: Size) -> List<Charge> {
+  var charges = List<Charge>()
+  for fee in tariff.hotel.fees {
+    charges.push(Charge { name: fee.name, amount: tariff.fee_amount(fee, room_count) })
+  }
+
+  charges
+}
+
+fn price_rooms(tariff: Tariff, placements: [Placement]) -> List<Room> {
+  proved require division.is_sound(tariff, placements)
+  claim result.flat_map(room => room.guests) == placements.flat_map(room => room.guests)
+  claim every room in result {
+    has_adult(room, tariff.stay) and has_every_night(room, tariff.stay)
+  }
+
+  var rooms = List<Room>()
+  for at, placement in placements {
+    invariant rooms.flat_map(room => room.guests) == placements[..at].flat_map(room => room.guests)
+    invariant every room in rooms {
+      has_adult(room, tariff.stay) and has_every_night(room, tariff.stay)
+    }
+
+    prove division.is_allowed(tariff, placements, placement)
+    rooms.push(price_room(tariff, placement))
+  }
+
+  rooms
+}
+
+fn price_room(tariff: Tariff, placement: Placement) -> Room {
+  claim result.guests == placement.guests and has_every_night(result, tariff.stay)
+
+  ages = tariff.stay.ages
+  vacancy = tariff.vacancies[placement.vacancy]
+  adults = placement.guests.count(guest => is_adult(ages[guest]))
+  supplement = extra_adult_charge(vacancy.room, adults)
+    + placement.guests.sum(guest => tariff.child_charge(ages[guest]))
+
+  var nights = List<Night>()
+  for i, date in tariff.stay.nights {
+    free = tariff.is_free[i]
+    nights.push(Night { date, amount: if free { 0 } else { vacancy.prices[i] + supplement }, free })
+  }
+
+  Room { room: vacancy.room.id, guests: placement.guests, nights }
+}
