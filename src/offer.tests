@@ -1,4 +1,6 @@
+import random
 import ./hotel { ChildCharge, Fee, FreeNights, Hotel, RoomType }
+import ./model { Booked }
 import ./samples { day_in_march, hotel_with, march, rate, room }
 
 test "an offer itemizes each room's nights, and the fees" {
@@ -42,4 +44,43 @@ test "the dearest possible offer has a price that JavaScript reads exactly" {
 
   offer = try cheapest(Tariff(inn, march(1, 365, List.filled(50, stay.Age(30)))))
   expect offer.price == 21 * 50 * 365 * most and offer.price < 1 << 53
+}
+
+// Compares a random hotel's offer with the model's, and returns its number of rooms.
+fn compare_with_model(seed: u64) -> Size {
+  var rng = random.new(seed)
+  inn = model.random_hotel(edit rng, "inn")
+  trip = model.random_stay(edit rng)
+  best = model.best_booking(inn, trip)
+  offer = cheapest(Tariff(inn, trip)) else {
+    expect best is none
+    return 0
+  }
+
+  expect best == (offer.price, offer.rooms.size)
+
+  // The rooms that it lists are ones that the hotel would sell, at those amounts.
+  booked = offer.rooms.map(each => {
+    kind = inn.rooms.find_where(kind => kind.id == each.room) else panic("there's no such room")
+    Booked { kind, guests: each.guests }
+  })
+
+  expect model.price_of(inn, trip, booked) == offer.price
+  for at, each in offer.rooms {
+    expect model.amounts(inn, trip, booked[at], 1) == each.nights.map(night => night.amount)
+  }
+
+  offer.rooms.size
+}
+
+test "an offer is the best of all the ways to divide the party" (seed: u64) {
+  _ = compare_with_model(seed)
+}
+
+test "the random hotels give no offer, one room and several, each often" {
+  set_time_limit(120s)
+  room_counts = List.filled_by(500, seed => compare_with_model(u64(seed)))
+  expect room_counts.count(rooms => rooms == 0) >= 50
+  expect room_counts.count(rooms => rooms == 1) >= 50
+  expect room_counts.count(rooms => rooms >= 2) >= 50
 }

@@ -1,0 +1,151 @@
+// A slow, plain model of the pricing rules in README.md, and random hotels to try it on. It calls
+// none of the server's pricing code.
+import random { Rng }
+import time { Date }
+import ./hotel {
+  Beds, Cents, ChildAge, ChildCharge, Fee, FeeBasis, FreeNights, Hotel, Interval, Name, Rate,
+  RoomType,
+}
+import ./samples { day_in_march, march }
+import ./stay { Age, NightCount, Stay }
+
+// A type of room, by its position in the hotel, and the guests in it.
+pub data Booked { kind: Size, guests: List<Size> }
+
+fn rate_of(kind: RoomType, day: Date) -> Rate? {
+  kind.rates.first_where(rate => rate.first <= day and day <= rate.last)
+}
+
+// What a guest of this age adds to a night's price, as a child.
+fn child_price(inn: Hotel, age: Int) -> Int {
+  var price = 0
+  for charge in inn.child_charges {
+    if charge.from_age <= age and age < 18 { price = charge.price }
+  }
+
+  price
+}
+
+// Each night's amount for one room, or none if the hotel wouldn't sell `count` of these.
+pub fn amounts(inn: Hotel, trip: Stay, room: Booked, count: Int) -> List<Int>? {
+  kind = inn.rooms[room.kind]
+  ages = room.guests.map(guest => trip.ages[guest])
+  adults = ages.count(age => age >= 18)
+  if adults == 0 or adults > kind.max_adults or ages.size > kind.sleeps { return none }
+  if rate_of(kind, trip.check_in)?.no_arrival else false { return none }
+  if rate_of(kind, trip.check_out)?.no_departure else false { return none }
+
+  var nightly = List<Int>()
+  for i, night in trip.nights {
+    rate = try rate_of(kind, night)
+    if rate.available < count or trip.nights.size < rate.min_stay { return none }
+    var amount: Int = rate.price + ages.sum(age => child_price(inn, age))
+    for _ in kind.included_adults..adults { amount += kind.extra_adult }
+
+    for deal in inn.free_nights {
+      if deal.first.through(deal.last).has(night) and i % deal.nth == deal.nth - 1 { amount = 0 }
+    }
+
+    nightly.push(amount)
+  }
+
+  nightly
+}
+
+// The price of a whole booking, or none if the hotel wouldn't sell it.
+pub fn price_of(inn: Hotel, trip: Stay, rooms: [Booked]) -> Int? {
+  var total = 0
+  for room in rooms {
+    total += (try amounts(inn, trip, room, rooms.count(other => other.kind == room.kind))).sum()
+  }
+
+  for fee in inn.fees {
+    total += match fee.per {
+      :stay => fee.amount
+      :room => fee.amount * rooms.size
+      :room_night => fee.amount * rooms.size * trip.nights.size
+      :adult_night => fee.amount * trip.ages.count(age => age >= 18) * trip.nights.size
+    }
+  }
+
+  total
+}
+
+// The price and the number of rooms of the best booking, found by trying each guest in each room
+// that's been opened so far, and in a new one of each type.
+pub fn best_booking(inn: Hotel, trip: Stay, rooms: List<Booked> = []) -> (Int, Int)? {
+  guest = Size(rooms.sum(room => room.guests.size))
+  if guest == trip.ages.size { return (try price_of(inn, trip, rooms), rooms.size) }
+
+  var choices = List<List<Booked>>()
+  for kind in 0..inn.rooms.size { choices.push(rooms + [Booked { kind, guests: [guest] }]) }
+
+  for at in 0..rooms.size {
+    var joined = copy rooms
+    joined[at].guests.push(guest)
+    choices.push(joined)
+  }
+
+  choices.filter_map(choice => best_booking(inn, trip, choice)).min()
+}
+
+// ## Random hotels and stays
+// Prices are small, so that ties are common, and restrictions are rare enough to leave most hotels
+// with something to sell.
+
+fn random_room(edit rng: Rng, id: Name) -> RoomType {
+  var rates = List<Rate>(), first = 1
+  while first <= 12 {
+    last = first + rng.below(5)
+    rates.push(Rate {
+      first: day_in_march(first),
+      last: day_in_march(last),
+      price: Cents(rng.below(30)),
+      available: if rng.below(15) == 0 { 0 } else { Size(1 + rng.below(4)) },
+      min_stay: if rng.below(6) == 0 { NightCount(2 + rng.below(3)) } else { 1 },
+      no_arrival: rng.below(12) == 0,
+      no_departure: rng.below(12) == 0,
+    })
+
+    first = last + if rng.below(15) == 0 { 2 } else { 1 }
+  }
+
+  RoomType {
+    id,
+    sleeps: Beds(1 + rng.below(4)),
+    max_adults: Beds(1 + rng.below(4)),
+    included_adults: Beds(1 + rng.below(2)),
+    extra_adult: Cents(rng.below(15)),
+    rates,
+  }
+}
+
+pub fn random_hotel(edit rng: Rng, id: Name) -> Hotel {
+  var inn = Hotel { id, city: "Lisbon", rooms: [] }
+  inn.rooms = List.filled_by(1 + rng.below(3), i => random_room(edit rng, "r{i}"))
+  inn.child_charges = List.filled_by(rng.below(3), i => {
+    ChildCharge { from_age: ChildAge(9 * i + rng.below(9)), price: Cents(rng.below(9)) }
+  })
+
+  inn.free_nights = List.filled_by(rng.below(3), i => {
+    first = 6 * i + 1 + rng.below(2)
+    FreeNights {
+      nth: Interval(2 + rng.below(3)),
+      first: day_in_march(first),
+      last: day_in_march(first + 4),
+    }
+  })
+
+  inn.fees = List.filled_by(rng.below(3), i => {
+    Fee { name: "f{i}", amount: Cents(rng.below(9)), per: FeeBasis.all[rng.below(4)] }
+  })
+
+  inn
+}
+
+// Up to five guests, since the model's work grows quickly.
+pub fn random_stay(edit rng: Rng) -> Stay {
+  var ages: List<Age> = List.filled_by(rng.below(5), _ => Age(rng.below(30)))
+  ages.insert(rng.below(ages.size + 1), 18)
+  march(1 + rng.below(7), NightCount(1 + rng.below(6)), ages)
+}
