@@ -2,6 +2,7 @@
 import json { Json }
 import time { Date }
 import ./division { Placement }
+import ./floor
 import ./hotel { Name }
 import ./stay { Stay, is_adult }
 import ./tariff { Tariff, extra_adult_charge }
@@ -41,6 +42,7 @@ pub spec fn has_every_night(room: Room, stay: Stay) -> Bool {
 // Returns the offer for the cheapest division of the party, or none if the hotel can't take it.
 pub fn cheapest(tariff: Tariff) -> Offer? {
   claim if result is some(offer) { covers(offer, tariff.stay) }
+  claim if result is some(offer) { floor.of(tariff) is some(least) and least <= offer.price }
 
   placements = try division.cheapest(tariff)
   rooms = price_rooms(tariff, placements)
@@ -55,8 +57,13 @@ fn Offer.new(hotel: Name, take rooms: List<Room>, take fees: List<Charge>) -> Of
 }
 
 fn list_fees(tariff: Tariff, room_count: Size) -> List<Charge> {
+  claim result.sum(fee => fee.amount) == tariff.exact_fees(room_count)
+
   var charges = List<Charge>()
-  for fee in tariff.hotel.fees {
+  for at, fee in tariff.hotel.fees {
+    invariant charges.sum(each => each.amount)
+      == tariff.hotel.fees[..at].sum(each => tariff.exact_fee(each, room_count))
+
     charges.push(Charge { name: fee.name, amount: tariff.fee_amount(fee, room_count) })
   }
 
@@ -70,8 +77,15 @@ fn price_rooms(tariff: Tariff, placements: [Placement]) -> List<Room> {
     has_adult(room, tariff.stay) and has_every_night(room, tariff.stay)
   }
 
+  claim result.size == placements.size
+  claim result.sum(room => room.nights.sum(night => night.amount))
+    >= placements.sum(room => floor.least_room_price(tariff, room))
+
   var rooms = List<Room>()
   for at, placement in placements {
+    invariant rooms.size == at
+    invariant rooms.sum(room => room.nights.sum(night => night.amount))
+      >= placements[..at].sum(room => floor.least_room_price(tariff, room))
     invariant rooms.flat_map(room => room.guests) == placements[..at].flat_map(room => room.guests)
     invariant every room in rooms {
       has_adult(room, tariff.stay) and has_every_night(room, tariff.stay)
@@ -86,6 +100,7 @@ fn price_rooms(tariff: Tariff, placements: [Placement]) -> List<Room> {
 
 fn price_room(tariff: Tariff, placement: Placement) -> Room {
   claim result.guests == placement.guests and has_every_night(result, tariff.stay)
+  claim result.nights.sum(night => night.amount) >= floor.least_room_price(tariff, placement)
 
   ages = tariff.stay.ages
   vacancy = tariff.vacancies[placement.vacancy]
@@ -95,6 +110,10 @@ fn price_room(tariff: Tariff, placement: Placement) -> Room {
 
   var nights = List<Night>()
   for i, date in tariff.stay.nights {
+    invariant nights.sum(night => night.amount)
+      == tariff.exact_base(vacancy, i)
+        + tariff.is_free[..i].count(is_free => not is_free) * supplement
+
     free = tariff.is_free[i]
     nights.push(Night { date, amount: if free { 0 } else { vacancy.prices[i] + supplement }, free })
   }

@@ -29,8 +29,12 @@ pub fn Tariff.paid_nights(self) -> Size { @is_free.count(is_free => not is_free)
 
 // The price of a room for the whole stay, before extra adults, children and fees.
 pub fn Tariff.base_price(self, vacancy: Vacancy) -> Int {
+  claim result == @exact_base(vacancy, vacancy.prices.size)
+
   var total = 0
   for night, price in vacancy.prices {
+    invariant total == @exact_base(vacancy, night)
+
     if not @is_free[night] { total += price }
   }
 
@@ -53,6 +57,8 @@ pub fn Tariff.child_charge(self, age: Age) -> Cents {
 
 // Fees are due on free nights too.
 pub fn Tariff.fee_amount(self, fee: Fee, room_count: Size) -> Int {
+  claim result == @exact_fee(fee, room_count)
+
   fee.amount * match fee.per {
     :stay => 1
     :room => room_count
@@ -62,5 +68,38 @@ pub fn Tariff.fee_amount(self, fee: Fee, room_count: Size) -> Int {
 }
 
 pub fn Tariff.fee_total(self, room_count: Size) -> Int {
-  @hotel.fees.sum(fee => @fee_amount(fee, room_count))
+  claim result == @exact_fees(room_count)
+
+  var total = 0
+  for at, fee in @hotel.fees {
+    invariant total == @hotel.fees[..at].sum(each => @exact_fee(each, room_count))
+
+    total += @fee_amount(fee, room_count)
+  }
+
+  total
+}
+
+// ## The same amounts for proofs, whose numbers can't overflow
+
+// The base price of a room's first `count` nights.
+pub spec fn Tariff.exact_base(self, vacancy: Vacancy, count: Int) -> Int {
+  claim result >= 0
+
+  if count <= 0 { return 0 }
+  price = if @is_free.get(count - 1) == false { vacancy.prices.get(count - 1) else 0 } else { 0 }
+  @exact_base(vacancy, count - 1) + price
+}
+
+pub spec fn Tariff.exact_fee(self, fee: Fee, room_count: Int) -> Int {
+  match fee.per {
+    :stay => fee.amount
+    :room => fee.amount * room_count
+    :room_night => fee.amount * room_count * @stay.nights.size
+    :adult_night => fee.amount * @stay.adult_count() * @stay.nights.size
+  }
+}
+
+pub spec fn Tariff.exact_fees(self, room_count: Int) -> Int {
+  @hotel.fees.sum(fee => @exact_fee(fee, room_count))
 }

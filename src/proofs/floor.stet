@@ -1,0 +1,88 @@
+// Why no division of a party costs less than the floor.
+part of floor
+
+import ../vacancy { Vacancy }
+
+spec fn is_in_range(best: Extremes) -> Bool {
+  best.room_price >= 0 and best.bed_price >= 0 and best.beds >= 1
+}
+
+spec fn is_no_better(tariff: Tariff, vacancy: Vacancy, best: Extremes) -> Bool {
+  price = tariff.exact_base(vacancy, vacancy.prices.size)
+  price >= best.room_price
+    and price >= best.bed_price * vacancy.room.sleeps
+    and vacancy.room.sleeps <= best.beds
+}
+
+spec fn are_extremes(tariff: Tariff, best: Extremes) -> Bool {
+  is_in_range(best) and every vacancy in tariff.vacancies { is_no_better(tariff, vacancy, best) }
+}
+
+spec fn is_bounded(tariff: Tariff, room: Placement, best: Extremes) -> Bool {
+  base_of(tariff, room) >= best.room_price
+    and base_of(tariff, room) >= best.bed_price * room.guests.size
+    and room.guests.size <= best.beds
+}
+
+// Adds up what's known of each room.
+proof fn add_up(tariff: Tariff, best: Extremes, rooms: [Placement]) {
+  require every room in rooms { is_bounded(tariff, room, best) }
+
+  spec guests = rooms.flat_map(room => room.guests)
+  spec base = rooms.sum(room => base_of(tariff, room))
+
+  claim guests.size <= rooms.size * best.beds
+  claim base >= rooms.size * best.room_price
+  claim base >= guests.size * best.bed_price
+  claim rooms.sum(room => least_room_price(tariff, room))
+    == base + tariff.paid_nights() * guests.sum(guest => charge_of(tariff, guest))
+
+  if rooms.size > 0 { add_up(tariff, best, rooms[..rooms.size - 1]) }
+}
+
+proof fn charges_by_position(tariff: Tariff, count: Int) {
+  require 0 <= count <= tariff.stay.ages.size
+  claim range_list(0, count).sum(guest => charge_of(tariff, guest))
+    == tariff.stay.ages[..count].sum(age => tariff.child_charge(age))
+
+  if count > 0 { charges_by_position(tariff, count - 1) }
+}
+
+proof fn more_rooms_pay_more_fees(tariff: Tariff, fewer: Int, more: Int) {
+  require fewer <= more
+  claim tariff.exact_fees(fewer) <= tariff.exact_fees(more)
+
+  sum_le(tariff.hotel.fees, fee => tariff.exact_fee(fee, fewer), fee => tariff.exact_fee(fee, more))
+}
+
+proof fn no_division_is_cheaper(
+  tariff: Tariff,
+  best: Extremes,
+  fewest_rooms: Int,
+  rooms: [Placement],
+) {
+  spec party = tariff.stay.ages
+
+  require are_extremes(tariff, best), division.is_sound(tariff, rooms)
+  require (fewest_rooms - 1) * best.beds < party.size
+
+  claim max(fewest_rooms * best.room_price, party.size * best.bed_price)
+      + tariff.paid_nights() * party.sum(age => tariff.child_charge(age))
+      + tariff.exact_fees(fewest_rooms)
+    <= least_price(tariff, rooms)
+
+  prove every room in rooms { is_bounded(tariff, room, best) } by {
+    prove division.is_allowed(tariff, rooms, room)
+    prove is_no_better(tariff, tariff.vacancies[room.vacancy], best)
+  }
+
+  add_up(tariff, best, rooms)
+
+  // Each guest is in one room, so each child's charge is counted once.
+  spec guests = rooms.flat_map(room => room.guests)
+  permutation_sum(guests, range_list(0, party.size), guest => charge_of(tariff, guest))
+  charges_by_position(tariff, party.size)
+
+  prove fewest_rooms <= rooms.size
+  more_rooms_pay_more_fees(tariff, fewest_rooms, rooms.size)
+}
