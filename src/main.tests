@@ -42,6 +42,7 @@ test "a search gets a full price from each hotel in its city" {
         + `{"room":"double","guests":[0,1],"nights":[`
         + `{"date":"2027-03-01","amount":9000,"free":false},`
         + `{"date":"2027-03-02","amount":9000,"free":false}]}],"fees":[]}}`,
+      `{"type":"settled","id":"a","top":[{"hotel":"h0","price":18000}],"unfinished":0}`,
       `{"type":"done","id":"a"}`,
     ]
   })
@@ -51,6 +52,7 @@ test "an invalid search is refused, and the connection carries on" {
   with_server(hotels_at([9000]), () => {
     expect send("site", [search("a", guests: "9"), search("b", city: "Atlantis")]) == [
       `{"type":"refused","id":"a","reason":"invalid","message":"\"guests\": must include an adult"}`,
+      `{"type":"settled","id":"b","top":[],"unfinished":0}`,
       `{"type":"done","id":"b"}`,
     ]
   })

@@ -3,6 +3,7 @@ import json { Json }
 import time { Date }
 import ./hotel { Name }
 import ./offer { Offer }
+import ./ranking { Entry, TopCount }
 import ./stay { InvalidStay, NightCount, Party, Stay }
 
 // The caller's name for a search, which every reply about that search repeats.
@@ -13,12 +14,19 @@ pub type SearchId = Name
 type Message = search(SearchFields)
 Message is Json { tag = :member("type") }
 
-data SearchFields { id: SearchId, city: Name, check_in: Date, nights: NightCount, guests: Party }
+data SearchFields {
+  id: SearchId,
+  city: Name,
+  check_in: Date,
+  nights: NightCount,
+  guests: Party,
+  top: TopCount = 1,
+}
 
 // The least that a line must have for the server to answer it and carry on.
 data Envelope is Json { id: SearchId }
 
-pub data Query { id: SearchId, city: Name, stay: Stay }
+pub data Query { id: SearchId, city: Name, stay: Stay, top: TopCount }
 pub type Request = search(Query) | invalid(id: SearchId, why: Text)
 
 // Returns none if the line has no id that a refusal could name.
@@ -29,9 +37,9 @@ pub fn parse(line: [u8]) -> Request? {
   }
 
   :search(fields) = message
-  SearchFields { id, city, check_in, nights, guests } = fields
+  SearchFields { id, city, check_in, nights, guests, top } = fields
   wanted = Stay(check_in, nights, guests) catch e { return :invalid(id, explain(e)) }
-  :search(Query { id, city, stay: wanted })
+  :search(Query { id, city, stay: wanted, top })
 }
 
 table explain(problem: InvalidStay) -> Str {
@@ -41,10 +49,17 @@ table explain(problem: InvalidStay) -> Str {
 
 // ## Replies
 
-pub type Reply = offer(OfferReply) | done(Ending) | refused(Refusal) | closing(Closing)
+pub type Reply =
+  | offer(OfferReply)
+  | settled(Notice)
+  | done(Ending)
+  | refused(Refusal)
+  | closing(Closing)
+
 pub Reply is Json { tag = :member("type") }
 
 pub data OfferReply { id: SearchId, offer: Offer }
+pub data Notice { id: SearchId, top: List<Entry>, unfinished: Size }
 pub data Ending { id: SearchId }
 pub type RefusalReason = invalid
 pub data Refusal { id: SearchId, reason: RefusalReason, message: Text }

@@ -11,7 +11,8 @@ fn complaint(part: Str, replacement: Str) -> Text {
 }
 
 test "a search is read" {
-  expect parse(good) == :search(Query { id: "a", city: "Lisbon", stay: march(1, 2, [40, 7]) })
+  expect parse(good)
+    == :search(Query { id: "a", city: "Lisbon", stay: march(1, 2, [40, 7]), top: 1 })
 }
 
 test "a refusal names the field that's wrong" {
@@ -21,6 +22,7 @@ test "a refusal names the field that's wrong" {
   expect complaint("40,7", each("", "17,7", "40,-1", "131", "40,".repeat(50) + "40"))
     .contains("guests")
   expect complaint("nights", "nites").contains("nites")
+  expect complaint("]", `],"top":0`).contains("top")
   expect complaint("search", "book").contains("type")
 }
 

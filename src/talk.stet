@@ -3,9 +3,8 @@ import net
 import tasks
 import server/listener
 import ./catalog { Catalog }
-import ./offer
-import ./protocol { Closing, Ending, OfferReply, Query, Refusal, Reply }
-import ./tariff { Tariff }
+import ./protocol { Closing, Ending, Notice, OfferReply, Query, Refusal, Reply }
+import ./search { Search }
 
 const max_line_size = 64 << 10
 
@@ -32,12 +31,17 @@ pub fn handle_connection(edit connection: listener.Connection, hotels: Catalog) 
 }
 
 fn send_offers(edit connection: listener.Connection, hotels: Catalog, query: Query) {
-  for hotel in hotels.hotels_in(query.city) {
-    found = offer.cheapest(Tariff(hotel, query.stay)) else continue
-    connection.send(Reply.offer(OfferReply { id: query.id, offer: found }).line())
-  }
+  var search = Search(hotels.hotels_in(query.city), query.stay, query.top)
+  loop {
+    reply: Reply = match search.next() {
+      :offer(offer) => :offer(OfferReply { id: query.id, offer })
+      :no_offer => continue
+      :settled(top, unfinished) => :settled(Notice { id: query.id, top, unfinished })
+      :done => return connection.send(Reply.done(Ending { id: query.id }).line())
+    }
 
-  connection.send(Reply.done(Ending { id: query.id }).line())
+    connection.send(reply.line())
+  }
 }
 
 fn closing_line(reason: Str) -> Text { Reply.closing(Closing { reason }).line() }

@@ -17,7 +17,8 @@ try:
     with socket.create_connection(("127.0.0.1", PORT), timeout=60) as client:
         client.sendall(b'{"type":"search","id":"a","city":"Lisbon",'
                        b'"check_in":"2027-03-01","nights":2,"guests":[40]}\n')
-        assert json.loads(client.makefile().readline()) == {"type": "done", "id": "a"}
+        assert json.loads(client.makefile().readline()) == {
+            "type": "settled", "id": "a", "top": [], "unfinished": 0}
     server.terminate()
     assert server.wait(10) == 0
 finally:

@@ -1,0 +1,96 @@
+// One search. It prices the hotels one at a time, from the lowest floor up, and so can tell when no
+// hotel that's left could get into the top results.
+import ./floor
+import ./hotel { Hotel }
+import ./offer { Offer }
+import ./ranking { Entry, Ranking, TopCount }
+import ./stay { Stay }
+import ./tariff { Tariff }
+
+// `hotel` is a position in the search's hotels.
+data Candidate { hotel: Size, floor: Int }
+
+pub type Search {
+  hotels: [Hotel],
+  pub readonly stay: Stay,
+  candidates: List<Candidate>,
+  finished: Size = 0,  // how many of the candidates have been priced
+  pub readonly ranking: Ranking,
+  pub readonly is_settled: Bool = false,
+}
+  claim @finished <= @candidates.size
+  claim every each in @candidates {
+    each.hotel < @hotels.size and floor_of(@hotels[each.hotel], @stay) == each.floor
+  }
+  claim every j in 0..@candidates.size {
+    every i in 0..j { @candidates[i].floor <= @candidates[j].floor }
+  }
+  claim if @is_settled and @finished < @candidates.size {
+    @ranking.stands_against(@candidates[@finished].floor)
+  }
+
+// `no_offer` means that a hotel turned out not to have enough rooms for the party.
+pub type Event = offer(Offer) | no_offer | settled(top: List<Entry>, unfinished: Size) | done
+
+// The tariff is worked out again when the hotel is priced. To keep them all would take memory for
+// every night of every room in the city.
+fn floor_of(hotel: Hotel, stay: Stay) -> Int? { floor.of(Tariff(hotel, stay)) }
+
+pub fn Search.new(hotels: [Hotel], take stay: Stay, wanted: TopCount) -> Search {
+  claim result.stay == old stay and result.ranking.wanted == wanted
+  claim result.ranking.added == [] and not result.is_settled
+
+  var candidates = List<Candidate>()
+  for at, hotel in hotels {
+    if floor_of(hotel, stay) is some(floor) { candidates.push(Candidate { hotel: at, floor }) }
+  }
+
+  candidates.sort_by_int(each => each.floor)
+  Search { hotels, stay, candidates, ranking: Ranking(wanted) }
+}
+
+// Prices at most one hotel.
+pub fn Search.next(edit self) -> Event {
+  claim @stay == old @stay and @ranking.wanted == old @ranking.wanted
+  claim if result is :offer(made) { offer.covers(made, @stay) }
+
+  // The ranking is of exactly the offers that were made, and the notice gives its top results.
+  claim @ranking.added
+    == if result is :offer(made) {
+      old @ranking.added + [Entry { hotel: made.hotel, price: made.price }]
+    } else {
+      old @ranking.added
+    }
+
+  claim if result is :settled(top, _) { top == @ranking.top }
+
+  // There's one notice, and it comes before the end.
+  claim @is_settled == (old @is_settled or result is :settled(_, _))
+  claim if result is :settled(_, _) { not old @is_settled }
+  claim if result is :done { old @is_settled }
+
+  // **Nothing cheaper follows the notice,** and nothing at all follows one that's short of results.
+  claim if old @is_settled { @ranking.top == old @ranking.top }
+  claim if old @is_settled and result is :offer(made) {
+    @ranking.top.size == @ranking.wanted
+      and every entry in @ranking.top { entry.price <= made.price }
+  }
+
+  upcoming = @candidates.get(@finished)
+  can_settle = if upcoming is some(candidate) {
+    @ranking.stands_against(candidate.floor)
+  } else {
+    true
+  }
+
+  if can_settle and not @is_settled {
+    @is_settled = true
+    return :settled(@ranking.top, @candidates.size - @finished)
+  }
+
+  candidate = upcoming else return :done
+  @finished += 1
+  made = offer.cheapest(Tariff(@hotels[candidate.hotel], @stay)) else return :no_offer
+  @ranking.add(Entry { hotel: made.hotel, price: made.price })
+  :offer(made)
+}
