@@ -11,7 +11,7 @@ pub type SearchId = Name
 
 // ## Requests
 
-type Message = search(SearchFields)
+type Message = search(SearchFields) | cancel(Envelope)
 Message is Json { tag = :member("type") }
 
 data SearchFields {
@@ -27,7 +27,7 @@ data SearchFields {
 data Envelope is Json { id: SearchId }
 
 pub data Query { id: SearchId, city: Name, stay: Stay, top: TopCount }
-pub type Request = search(Query) | invalid(id: SearchId, why: Text)
+pub type Request = search(Query) | cancel(SearchId) | invalid(id: SearchId, why: Text)
 
 // Returns none if the line has no id that a refusal could name.
 pub fn parse(line: [u8]) -> Request? {
@@ -36,7 +36,13 @@ pub fn parse(line: [u8]) -> Request? {
     return :invalid(envelope.id, e.public_message())
   }
 
-  :search(fields) = message
+  match message {
+    :search(fields) => search_request(fields)
+    :cancel(envelope) => :cancel(envelope.id)
+  }
+}
+
+fn search_request(fields: SearchFields) -> Request {
   SearchFields { id, city, check_in, nights, guests, top } = fields
   wanted = Stay(check_in, nights, guests) catch e { return :invalid(id, explain(e)) }
   :search(Query { id, city, stay: wanted, top })
@@ -53,6 +59,7 @@ pub type Reply =
   | offer(OfferReply)
   | settled(Notice)
   | done(Ending)
+  | canceled(Ending)
   | refused(Refusal)
   | closing(Closing)
 
@@ -61,7 +68,7 @@ pub Reply is Json { tag = :member("type") }
 pub data OfferReply { id: SearchId, offer: Offer }
 pub data Notice { id: SearchId, top: List<Entry>, unfinished: Size }
 pub data Ending { id: SearchId }
-pub type RefusalReason = invalid
+pub type RefusalReason = invalid | duplicate_id | busy
 pub data Refusal { id: SearchId, reason: RefusalReason, message: Text }
 pub data Closing { reason: Text }
 

@@ -15,6 +15,8 @@ test "a search is read" {
     == :search(Query { id: "a", city: "Lisbon", stay: march(1, 2, [40, 7]), top: 1 })
 }
 
+test "a cancel is read" { expect parse(`{"type":"cancel","id":"a"}`) == :cancel("a") }
+
 test "a refusal names the field that's wrong" {
   expect complaint("03-01", "02-30").contains("check_in")
   expect complaint("2027-03-01", "9999-12-30").contains("check_in")

@@ -3,8 +3,8 @@ import net
 import tasks
 import server/listener
 import ./catalog { Catalog }
-import ./protocol { Closing, Ending, Notice, OfferReply, Query, Refusal, Reply }
-import ./search { Search }
+import ./protocol { Closing, Reply }
+import ./session { Session }
 
 const max_line_size = 64 << 10
 
@@ -15,32 +15,17 @@ pub const options: listener.Options = listener.Options {
 }
 
 pub fn handle_connection(edit connection: listener.Connection, hotels: Catalog) {
+  var session = Session(hotels)
   loop {
     connection.mark_idle()  // A shutdown doesn't wait for a connection that is between requests.
     line = connection.read_line(max_line_size)
 
     // A bad line closes the connection, since the client may be speaking some other protocol.
     request = protocol.parse(line) else return connection.send(closing_line("bad_request"))
-    match request {
-      :search(query) => send_offers(edit connection, hotels, query)
-      :invalid(id, why) => {
-        connection.send(Reply.refused(Refusal { id, reason: :invalid, message: why }).line())
-      }
+    if session.handle(request) is some(reply) { connection.send(reply.line()) }
+    while not session.is_idle() {
+      if session.step() is some(reply) { connection.send(reply.line()) }
     }
-  }
-}
-
-fn send_offers(edit connection: listener.Connection, hotels: Catalog, query: Query) {
-  var search = Search(hotels.hotels_in(query.city), query.stay, query.top)
-  loop {
-    reply: Reply = match search.next() {
-      :offer(offer) => :offer(OfferReply { id: query.id, offer })
-      :no_offer => continue
-      :settled(top, unfinished) => :settled(Notice { id: query.id, top, unfinished })
-      :done => return connection.send(Reply.done(Ending { id: query.id }).line())
-    }
-
-    connection.send(reply.line())
   }
 }
 
