@@ -1,7 +1,9 @@
 // These tests run the real main on a simulated network and clock.
 import json
-import server/scenarios { checkpoint, send_sigterm, write_bytes }
+import tasks
+import server/scenarios { checkpoint, send_sigterm, wait, write_bytes }
 import ./hotel
+import ./protocol { Reply }
 import ./samples { hotel_with, room }
 
 with scenarios
@@ -74,5 +76,126 @@ test "a shutdown doesn't wait for an idle client" {
     expect since.exit_codes() == [0]
     expect checkpoint().at - since.at < 1000
     expect send("site", []) == [`{"type":"closing","reason":"shutting_down"}`]
+  })
+}
+
+// Describes each reply in a few words, as in "a offer 200".
+fn describe(lines: [Text]) -> List<Text> {
+  lines.map(line => match json.try_decode<Reply>(line) else panic("that's not a reply") {
+    :offer(made) => "{made.id} offer {made.offer.price}"
+    :settled(notice) => "{notice.id} settled"
+    :done(ending) => "{ending.id} done"
+    :canceled(ending) => "{ending.id} canceled"
+    :refused(refusal) => "{refusal.id} {refusal.reason.name}"
+    :closing(closing) => closing.reason.name
+  })
+}
+
+// The simulated network holds about 600 offers, so a search of this many stays open until it's
+// read.
+const many = 2000
+
+fn many_hotels() -> Text { hotels_at(List.filled_by(many, i => hotel.Cents(many - i))) }
+
+// Sends text without waiting for replies, and gives the server time to fill the network with them.
+// Returns any that were read.
+fn begin(connection: Str, text: Str) -> Text {
+  reply = write_bytes(connection, text, 0s)
+  wait(100ms)
+  reply.bytes().utf8_lossy()
+}
+
+// Sends more text after `begin`, and describes all of the replies.
+fn finish(connection: Str, beginning: Str, text: Str) -> List<Text> {
+  all = beginning + write_bytes(connection, text, 1s).bytes().utf8_lossy()
+  describe(all.lines().map(line => "{line}"))
+}
+
+test "a caller cancels the rest once the top result is settled" {
+  with_server(many_hotels(), () => {
+    beginning = begin("site", search("a") + "\n")
+    replies = finish("site", beginning, `{"type":"cancel","id":"a"}` + "\n")
+    expect replies[..3] == ["a offer 2", "a settled", "a offer 4"]
+    expect replies.last() == "a canceled" and replies.size < many / 2
+  })
+}
+
+test "a new search is answered in the middle of a long one" {
+  with_server(many_hotels(), () => {
+    beginning = begin("site", search("a") + "\n")
+    replies = finish("site", beginning, search("b", city: "Atlantis") + "\n")
+    expect (try replies.find("b done")) < many / 2
+    expect replies.last() == "a done" and replies.size == many + 4
+  })
+}
+
+test "half a request doesn't hold up the searches that are open" {
+  with_server(hotels_at([20, 10]), () => {
+    second = search("b") + "\r\n"
+    expect finish("site", "", search("a") + "\n" + second[..30])
+      == ["a offer 20", "a settled", "a offer 40", "a done"]
+    expect finish("site", "", second[30..]) == ["b offer 20", "b settled", "b offer 40", "b done"]
+  })
+}
+
+test "a client that stops reading, or hangs up, doesn't hold up another" {
+  with_server(many_hotels(), () => {
+    _ = begin("stalled", search("a") + "\n")
+    _ = begin("gone", search("a") + "\n")
+    scenarios.close("gone")
+    expect send("site", [search("a")]).size == many + 2
+  })
+}
+
+test "clients that use one id at once each get their own replies" {
+  with_server(hotels_at([20, 10]), () => {
+    parties = ["40", "40,40,40", "40,40,40,40,40"]
+    replies = simulate(only: [], () => tasks.map_index(3, i => {
+      describe(send("client-{i}", [search("a", guests: parties[i])]))
+    }))
+
+    for i, said in replies {
+      expect said == ["a offer {20 * (i + 1)}", "a settled", "a offer {40 * (i + 1)}", "a done"]
+    }
+  })
+}
+
+test "a shutdown lets an open search finish, and refuses a new one" {
+  with_server(many_hotels(), () => {
+    beginning = begin("site", search("a") + "\n")
+    (_, replies) = tasks.all(
+      () => send_sigterm(),
+      () => {
+        wait(500ms)
+        finish("site", beginning, search("b") + "\n")
+      },
+    )
+    expect replies.has("b shutting_down")
+    expect replies.size == many + 4 and replies.last_items(2) == ["a done", "shutting_down"]
+  })
+}
+
+test "a line that's too long closes the connection, after the replies to those before it" {
+  with_server(hotels_at([10]), () => {
+    long = "x".repeat(20_000) + each("", "\n")
+    expect finish("site", "", search("a", guests: "9") + "\n" + long)
+      == ["a invalid", "line_too_long"]
+  })
+}
+
+test "a silent client is told why it's disconnected" {
+  with_server(hotels_at([10]), () => {
+    expect send("site", [search("a")]).size == 3
+    wait(61s)
+    expect describe(send("site", [])) == ["idle"]
+  })
+}
+
+test "the server doesn't start with a bad file of hotels" {
+  file = hotels_at([10]).replace("sleeps", "sleep")
+  scenarios.run(main, autostart: false, files: [("hotels.json", file.bytes)], () => {
+    since = checkpoint()
+    scenarios.start(arguments.map(word => "{word}"))
+    expect since.exit_codes() == [2]
   })
 }

@@ -68,8 +68,9 @@ pub Reply is Json { tag = :member("type") }
 pub data OfferReply { id: SearchId, offer: Offer }
 pub data Notice { id: SearchId, top: List<Entry>, unfinished: Size }
 pub data Ending { id: SearchId }
-pub type RefusalReason = invalid | duplicate_id | busy
+pub type RefusalReason = invalid | duplicate_id | busy | shutting_down
 pub data Refusal { id: SearchId, reason: RefusalReason, message: Text }
-pub data Closing { reason: Text }
+pub type ClosingReason = bad_request | line_too_long | idle | full | shutting_down
+pub data Closing { reason: ClosingReason }
 
 pub fn Reply.line(self) -> Text { json.encode(self) + "\n" }

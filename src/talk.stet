@@ -1,44 +1,102 @@
-// Handles one connection: it reads the requests and sends the replies.
+// Handles one connection. It alternates between reading the requests that have arrived and a short
+// batch of work, so a cancel or a new search is noticed within a batch.
 import net
 import tasks
-import server/listener
+import server/listener { Connection, EndReason }
 import ./catalog { Catalog }
-import ./protocol { Closing, Reply }
+import ./protocol { Closing, ClosingReason, Refusal, Reply, Request }
 import ./session { Session }
 
-const max_line_size = 64 << 10
+const max_line_size = 16 << 10
+
+// A batch ends at whichever of these it reaches first.
+const batch_size = 16 << 10
+const batch_time = 1ms
+
+// How much a client may send while it isn't reading its replies.
+const max_unread_input = 4 << 20
+
+// Nothing wakes this. It's for waits that only poll the socket.
+const no_news = tasks.Notify.new()
 
 pub const options: listener.Options = listener.Options {
   shutdown_timeout: 4s,
   files_per_connection: 0,
-  limits: tasks.Limits { cpu: :per_slice(10s), memory: (1 << 20) + 16 * max_line_size },
+  memory_per_connection: 16 << 20,
+  limits: tasks.Limits { cpu: :per_slice(10s), memory: 256 << 20 },
 }
 
-pub fn handle_connection(edit connection: listener.Connection, hotels: Catalog) {
+pub fn handle_connection(edit connection: Connection, hotels: Catalog) {
   var session = Session(hotels)
   loop {
-    connection.mark_idle()  // A shutdown doesn't wait for a connection that is between requests.
-    line = connection.read_line(max_line_size)
+    if session.is_idle() {
+      connection.mark_idle()  // A shutdown doesn't wait for a connection with no open search.
+      if not has_line(connection) { connection.fill_buffer() }
+    } else {
+      // A client that has closed its sending side still gets the rest of its replies.
+      _ = connection.wait_for(no_news, 0s, () => false)
+    }
+
+    var output = ""
+    is_understood = read_requests(edit connection, edit session, edit output)
 
     // A bad line closes the connection, since the client may be speaking some other protocol.
-    request = protocol.parse(line) else return connection.send(closing_line("bad_request"))
-    if session.handle(request) is some(reply) { connection.send(reply.line()) }
-    while not session.is_idle() {
-      if session.step() is some(reply) { connection.send(reply.line()) }
-    }
+    if not is_understood { return connection.send(output + closing_line(:bad_request)) }
+
+    run_batch(edit session, edit output)
+    if not output.is_empty() { connection.send_while_reading(output, max_unread_input) }
+    if not tasks.yield_now() { fail EndReason.aborted }
   }
 }
 
-fn closing_line(reason: Str) -> Text { Reply.closing(Closing { reason }).line() }
+// Returns whether `read_line` would return or fail without waiting.
+fn has_line(connection: Connection) -> Bool {
+  connection.buffered().has('\n') or connection.buffered_size() > max_line_size + 1
+}
 
-pub fn send_goodbye(socket: net.Conn, reason: listener.EndReason) {
-  word = match reason {
-    :full => "full"
-    :idle => "idle"
-    :draining => "shutting_down"
-    :too_long => "line_too_long"
+// Handles the lines that have arrived. Returns false at one that isn't a request.
+fn read_requests(edit connection: Connection, edit session: Session, edit output: Text) -> Bool {
+  while has_line(connection) and output.size < batch_size {
+    request = protocol.parse(connection.read_line(max_line_size)) else return false
+    if answer(edit session, request) is some(reply) { output.add(reply.line()) }
+  }
+
+  true
+}
+
+// A shutdown takes no new searches, or a busy connection would never get to finish its open ones.
+fn answer(edit session: Session, take request: Request) -> Reply? {
+  if request is :search(query) and listener.is_draining() {
+    return :refused(Refusal { id: query.id, reason: :shutting_down, message: "try another server" })
+  }
+
+  session.handle(request)
+}
+
+fn run_batch(edit session: Session, edit output: Text) {
+  deadline = Clock.monotonic() + batch_time
+  while not session.is_idle() {
+    if session.step() is some(reply) {
+      output.add(reply.line())
+
+      // The sooner that the caller has the notice, the more work its cancel saves.
+      if reply is :settled(_) { return }
+    }
+
+    if output.size >= batch_size or Clock.monotonic() >= deadline { return }
+  }
+}
+
+fn closing_line(reason: ClosingReason) -> Text { Reply.closing(Closing { reason }).line() }
+
+pub fn send_goodbye(socket: net.Conn, why: EndReason) {
+  reason: ClosingReason = match why {
+    :full => :full
+    :idle => :idle
+    :draining => :shutting_down
+    :too_long => :line_too_long
     :stopped(_) | :closed | :aborted => return
   }
 
-  _ = Net.write(socket, closing_line(word))
+  _ = Net.write(socket, closing_line(reason))
 }
