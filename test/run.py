@@ -1,25 +1,164 @@
 #!/usr/bin/env python3
-"""Tries the built server on real sockets. PROGRAM is its path, and PORT is a free port."""
+"""Tries the built server on real sockets, with hundreds of hotels and the largest requests.
+
+PROGRAM is the server's path, and PORT is a free port.
+"""
 import json
 import os
+import random
 import socket
 import subprocess
+import time
+from concurrent.futures import ThreadPoolExecutor
+from datetime import date, timedelta
 
 PORT = int(os.environ["PORT"])
+HOTELS = 500
+LARGEST_PARTY = [40] * 25 + [9] * 25
 
-with open("hotels.json", "w") as file:
-    json.dump({"hotels": [{"id": "alfama", "city": "Lisbon", "rooms": []}]}, file)
 
-command = [os.environ["PROGRAM"], "--listen", f"127.0.0.1:{PORT}", "--hotels", "hotels.json"]
-server = subprocess.Popen(command, stdout=subprocess.PIPE)
-try:
-    assert server.stdout.readline().startswith(b"listening")
-    with socket.create_connection(("127.0.0.1", PORT), timeout=60) as client:
-        client.sendall(b'{"type":"search","id":"a","city":"Lisbon",'
-                       b'"check_in":"2027-03-01","nights":2,"guests":[40]}\n')
-        assert json.loads(client.makefile().readline()) == {
-            "type": "settled", "id": "a", "top": [], "unfinished": 0}
-    server.terminate()
-    assert server.wait(10) == 0
-finally:
-    server.kill()
+def day(number):
+    return str(date(2027, 3, 1) + timedelta(number))
+
+
+def make_hotel(rng, name, city):
+    """A hotel with six types of room, whose rates change each week for over a year."""
+    level = rng.randrange(4000, 30000)
+    rooms = []
+    for kind, sleeps in enumerate([1, 2, 2, 3, 4, 5]):
+        rates = [
+            {"first": day(start), "last": day(start + 6), "available": rng.randrange(4, 20),
+             "price": level * (sleeps + 2) // 4 + rng.randrange(2000), "min_stay": rng.choice([1, 1, 1, 3])}
+            for start in range(0, 400, 7)
+        ]
+        rooms.append({"id": f"r{kind}", "sleeps": sleeps, "extra_adult": 1500, "rates": rates})
+    return {
+        "id": name, "city": city, "rooms": rooms,
+        "child_charges": [{"from_age": 3, "price": rng.randrange(2000)}],
+        "free_nights": [{"nth": rng.randrange(3, 8), "first": day(0), "last": day(200)}],
+        "fees": [{"name": "tax", "amount": 200, "per": "adult_night"},
+                 {"name": "cleaning", "amount": rng.randrange(3000), "per": "room"}],
+    }
+
+
+def search(name, guests, nights, start=0, top=1, city="Lisbon"):
+    return {"type": "search", "id": name, "city": city, "check_in": day(start), "nights": nights,
+            "guests": guests, "top": top}
+
+
+def random_search(rng, name):
+    guests = [40] * rng.randrange(1, 5) + [rng.randrange(18) for _ in range(rng.randrange(4))]
+    return search(name, guests, rng.randrange(1, 10), rng.randrange(300), rng.choice([1, 5, 20]))
+
+
+class Client:
+    def __init__(self):
+        self.socket = socket.create_connection(("127.0.0.1", PORT), timeout=120)
+        self.socket.setsockopt(socket.IPPROTO_TCP, socket.TCP_NODELAY, 1)
+        self.lines = self.socket.makefile("rb")
+
+    def send(self, *requests):
+        self.socket.sendall("".join(json.dumps(each) + "\n" for each in requests).encode())
+
+    def run(self, searches, cancels=False, half_closes=False):
+        """Sends every search before it reads, checks each reply, and returns the offers' prices."""
+        self.send(*searches)
+        if half_closes:
+            self.socket.shutdown(socket.SHUT_WR)
+        still_open = {each["id"]: each for each in searches}
+        prices = {name: [] for name in still_open}
+        settled = {}
+        while still_open:
+            reply = json.loads(self.lines.readline())
+            name = reply["id"]
+            asked = still_open[name]
+            if reply["type"] == "offer":
+                check_offer(reply["offer"], asked)
+                prices[name].append(reply["offer"]["price"])
+            elif reply["type"] == "settled":
+                assert name not in settled
+                settled[name] = [entry["price"] for entry in reply["top"]]
+                if cancels:
+                    self.send({"type": "cancel", "id": name})
+            else:
+                assert reply["type"] == "done" or (cancels and reply["type"] == "canceled"), reply
+                assert settled[name] == sorted(prices[name])[:asked["top"]]
+                del still_open[name]
+        return prices
+
+
+def check_offer(offer, asked):
+    ages, rooms = asked["guests"], offer["rooms"]
+    first = date.fromisoformat(asked["check_in"])
+    nights = [str(first + timedelta(i)) for i in range(asked["nights"])]
+    assert sorted(guest for room in rooms for guest in room["guests"]) == list(range(len(ages)))
+    for room in rooms:
+        assert any(ages[guest] >= 18 for guest in room["guests"])
+        assert [night["date"] for night in room["nights"]] == nights
+    amounts = [night["amount"] for room in rooms for night in room["nights"]]
+    assert sum(amounts) + sum(fee["amount"] for fee in offer["fees"]) == offer["price"]
+
+
+def many_clients_at_once():
+    def visit(seed):
+        rng = random.Random(seed)
+        return Client().run([random_search(rng, f"s{i}") for i in range(3)])
+
+    with ThreadPoolExecutor(20) as pool:
+        answers = list(pool.map(visit, list(range(10)) * 2))
+    assert answers[:10] == answers[10:]
+
+
+def a_client_that_closes_its_side_gets_every_reply():
+    client = Client()
+    prices = client.run([search(f"s{i}", [40, 38], 3) for i in range(20)], half_closes=True)
+    assert all(len(each) == HOTELS for each in prices.values())
+    assert client.lines.readline() == b""
+
+
+def canceling_saves_most_of_the_work():
+    rng = random.Random(1)
+    prices = Client().run([random_search(rng, f"s{i}") for i in range(200)], cancels=True)
+    offers = sum(len(each) for each in prices.values())
+    print(f"  {offers} offers were sent, of {200 * HOTELS}")
+    assert offers < 200 * HOTELS * 0.8
+
+
+def the_most_open_searches():
+    searches = [search(f"{i:0200}", [40], 1, city="Faro") for i in range(10_000)]
+    assert all(len(each) == 5 for each in Client().run(searches).values())
+
+
+def the_largest_party_for_the_longest_stay():
+    prices = Client().run([search("big", LARGEST_PARTY, 365, top=1000)])
+    assert len(prices["big"]) == HOTELS
+
+
+def main():
+    rng = random.Random(0)
+    hotels = [make_hotel(rng, f"h{i}", "Lisbon" if i < HOTELS else "Faro") for i in range(HOTELS + 5)]
+    with open("hotels.json", "w") as file:
+        json.dump({"hotels": hotels}, file)
+
+    command = [os.environ["PROGRAM"], "--listen", f"127.0.0.1:{PORT}", "--hotels", "hotels.json"]
+    server = subprocess.Popen(command, stdout=subprocess.PIPE)
+    try:
+        assert server.stdout.readline().startswith(b"listening")
+        for trial in [
+            many_clients_at_once,
+            a_client_that_closes_its_side_gets_every_reply,
+            canceling_saves_most_of_the_work,
+            the_most_open_searches,
+            the_largest_party_for_the_longest_stay,
+        ]:
+            started = time.monotonic()
+            trial()
+            print(f"{trial.__name__}: {time.monotonic() - started:.2f} s")
+        server.terminate()
+        assert server.wait(10) == 0
+    finally:
+        server.kill()
+
+
+if __name__ == "__main__":
+    main()
