@@ -64,9 +64,4 @@ pub data Hotel is Json {
     every i in 1..free_nights.size { free_nights[i - 1].last < free_nights[i].first },
     "has free-night offers that overlap or are out of order"
 
-pub fn RoomType.rate_on(self, day: Date) -> Rate? {
-  claim if result is some(rate) { @rates.has(rate) and rate.first <= day <= rate.last }
-
-  rate = try @rates.get(@rates.partition_point(each => each.last < day))
-  if rate.first <= day { rate } else { none }
-}
+pub fn Rate.covers(self, day: Date) -> Bool { @first <= day <= @last }

@@ -1,6 +1,5 @@
 // Applies a hotel's restrictions, to find the rooms that it will sell for a stay.
-import time { Date }
-import ./hotel { Cents, Hotel, RoomType }
+import ./hotel { Cents, Hotel, Rate, RoomType }
 import ./stay { Stay }
 
 // A type of room that can be had for a whole stay. Only this module can make one.
@@ -16,43 +15,82 @@ pub fn find_all(hotel: Hotel, stay: Stay) -> List<Vacancy> {
   hotel.rooms.filter_map(room => find(room, stay))
 }
 
-spec fn sells(room: RoomType, night: Date, price: Int, count: Int, night_count: Int) -> Bool {
-  room.rate_on(night) is some(rate)
-    and price == rate.price
-    and count <= rate.available
-    and rate.min_stay <= night_count
-}
-
 // Returns none if a night has no rate or no room left, or if a restriction forbids the stay.
 fn find(room: RoomType, stay: Stay) -> Vacancy? {
   from room
 
-  // Every night is sold at its own rate, has the rooms, and allows a stay this short.
+  // Every night is sold at a rate for that night, which has the rooms and allows the stay.
   claim if result is some(found) {
-    found.prices.size == stay.nights.size and every i in 0..stay.nights.size {
-      sells(room, stay.nights[i], found.prices[i], found.available, stay.nights.size)
+    found.prices.size == stay.nights.size and every night in 0..stay.nights.size {
+      any rate in room.rates {
+        sells(rate, stay, night, found.prices[night], found.available)
+      }
     }
   }
 
-  // Nobody arrives or leaves on a day that's closed to it.
-  claim if room.rate_on(stay.check_in) is some(rate) and rate.no_arrival { result is none }
-  claim if room.rate_on(stay.check_out) is some(rate) and rate.no_departure { result is none }
+  // Nobody leaves on a day that's closed to departures.
+  claim if result is not none {
+    every rate in room.rates {
+      not (rate.no_departure and rate.first <= stay.check_out <= rate.last)
+    }
+  }
 
-  arrival = try room.rate_on(stay.check_in)
+  proof rates_are_in_order(room, room.rates.size)
+
+  // The rates are in order, so after one search each day's is the same as the last or the next.
+  var at = room.rates.partition_point(rate => rate.last < stay.check_in)
+  arrival = try room.rates.get(at)
   if arrival.no_arrival { return none }
-  if room.rate_on(stay.check_out) is some(departure) and departure.no_departure { return none }
 
   var available = arrival.available, prices = List<Cents>()
-  for at, night in stay.nights {
-    invariant prices.size == at and every i in 0..at {
-      sells(room, stay.nights[i], prices[i], available, stay.nights.size)
+  prices.reserve(stay.nights.size)
+  for night, date in stay.nights {
+    invariant 0 <= at <= room.rates.size
+      and is_first_to_reach(room, at, stay.check_in.day_number() + night)
+    invariant prices.size == night and every i in 0..night {
+      any rate in room.rates { sells(rate, stay, i, prices[i], available) }
     }
 
-    rate = try room.rate_on(night)
-    if rate.available == 0 or rate.min_stay > stay.nights.size { return none }
+    rate = try room.rates.get(at)
+    if not rate.covers(date) or rate.available == 0 or rate.min_stay > stay.nights.size {
+      return none
+    }
+
     available = min(available, rate.available)
     prices.push(rate.price)
+    prove sells(rate, stay, night, prices[night], available)
+    if date == rate.last { at += 1 }
+  }
+
+  if room.rates.get(at) is some(departure)
+      and departure.covers(stay.check_out)
+      and departure.no_departure {
+    return none
   }
 
   Vacancy { room, available, prices }
+}
+
+spec fn sells(rate: Rate, stay: Stay, night: Int, price: Int, count: Int) -> Bool {
+  stay.nights.get(night) is some(date)
+    and rate.first <= date <= rate.last
+    and price == rate.price
+    and count <= rate.available
+    and rate.min_stay <= stay.nights.size
+    and (night > 0 or not rate.no_arrival)
+}
+
+spec fn is_first_to_reach(room: RoomType, at: Int, day_number: Int) -> Bool {
+  every i, rate in room.rates { (rate.last.day_number() < day_number) == (i < at) }
+}
+
+proof fn rates_are_in_order(room: RoomType, count: Int) {
+  require 0 <= count <= room.rates.size
+  claim every j in 0..count {
+    every i in 0..j {
+      room.rates[i].last.day_number() < room.rates[j].first.day_number()
+    }
+  }
+
+  if count > 0 { rates_are_in_order(room, count - 1) }
 }
