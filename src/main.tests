@@ -176,8 +176,14 @@ test "a shutdown lets an open search finish, and refuses a new one" {
 }
 
 test "a line that's too long closes the connection, after the replies to those before it" {
-  with_server(hotels_at([10]), () => {
+  with_server(many_hotels(), () => {
     long = "x".repeat(20_000) + each("", "\n")
+
+    // While the server waits to send, all of this arrives, and is then read at once.
+    beginning = begin("busy", search("a") + "\n")
+    replies = finish("busy", beginning, search("b", guests: "9") + "\n" + long)
+    expect replies.last_items(2) == ["b invalid", "line_too_long"]
+
     expect finish("site", "", search("a", guests: "9") + "\n" + long)
       == ["a invalid", "line_too_long"]
   })

@@ -19,10 +19,11 @@ const max_unread_input = 4 << 20
 // Nothing wakes this. It's for waits that only poll the socket.
 const no_news = tasks.Notify.new()
 
+// The memory limit leaves room for a full line of year-long searches.
 pub const options: listener.Options = listener.Options {
   shutdown_timeout: 4s,
   files_per_connection: 0,
-  memory_per_connection: 16 << 20,
+  memory_per_connection: 16 << 20,  // for a busy one, at ordinary stays
   limits: tasks.Limits { cpu: :per_slice(10s), memory: 256 << 20 },
 }
 
@@ -31,17 +32,17 @@ pub fn handle_connection(edit connection: Connection, hotels: Catalog) {
   loop {
     if session.is_idle() {
       connection.mark_idle()  // A shutdown doesn't wait for a connection with no open search.
-      if not has_line(connection) { connection.fill_buffer() }
+      while not has_line(connection) { connection.fill_buffer() }
     } else {
       // A client that has closed its sending side still gets the rest of its replies.
       _ = connection.wait_for(no_news, 0s, () => false)
     }
 
-    var output = ""
-    is_understood = read_requests(edit connection, edit session, edit output)
-
     // A bad line closes the connection, since the client may be speaking some other protocol.
-    if not is_understood { return connection.send(output + closing_line(:bad_request)) }
+    var output = ""
+    if read_requests(edit connection, edit session, edit output) is some(reason) {
+      return connection.send(output + closing_line(reason))
+    }
 
     run_batch(edit session, edit output)
     if not output.is_empty() { connection.send_while_reading(output, max_unread_input) }
@@ -54,14 +55,19 @@ fn has_line(connection: Connection) -> Bool {
   connection.buffered().has('\n') or connection.buffered_size() > max_line_size + 1
 }
 
-// Handles the lines that have arrived. Returns false at one that isn't a request.
-fn read_requests(edit connection: Connection, edit session: Session, edit output: Text) -> Bool {
+// Handles the lines that have arrived. At one that isn't a request, it stops and says what's wrong.
+fn read_requests(
+  edit connection: Connection,
+  edit session: Session,
+  edit output: Text,
+) -> ClosingReason? {
   while has_line(connection) and output.size < batch_size {
-    request = protocol.parse(connection.read_line(max_line_size)) else return false
+    line = connection.read_line(max_line_size) catch :too_long { return :line_too_long }
+    request = protocol.parse(line) else return :bad_request
     if answer(edit session, request) is some(reply) { output.add(reply.line()) }
   }
 
-  true
+  none
 }
 
 // A shutdown takes no new searches, or a busy connection would never get to finish its open ones.
