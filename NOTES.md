@@ -15,3 +15,16 @@
 5. I'm never offered what the hotel won't sell: an overfull room, more rooms than it has left, or a stay that its restrictions forbid.
 6. Every hotel that can take my party makes an offer, with its cheapest division of the party, unless I cancel.
 7. Searches that share a connection don't disturb each other, and nothing follows a search's last message.
+
+## Other rules that a user would notice
+- Of two divisions at one price, the one with fewer rooms is offered. Otherwise the cheapest wins, even if it puts a couple in two singles.
+- A party keeps the same rooms for the whole stay. Adults and children fill them in the order that they were listed.
+- A child of any age takes a bed.
+- Of two offers at one price, the one that was sent first ranks higher. Hotels with equal floors are priced in the file's order.
+- An unknown city isn't an error. Its search is settled with no results.
+- The server doesn't look at today's date, so it prices a stay in the past if the file has rates for it.
+- A quote holds no room, so two searches can be offered the same last one.
+- An age is 0 to 130, an amount in the file is at most 10,000,000,000, and a name is 1 to 200 bytes.
+- On a connection, 128 searches run at a time, and the rest start in the order that they came.
+- A client that closes its sending side still gets the replies to its open searches.
+- After SIGTERM, open searches have about 3 s to finish. A connection that still has one is then reset.
