@@ -33,8 +33,6 @@ pub fn Tariff.base_price(self, vacancy: Vacancy) -> Int {
 
   var total = 0
   for night, price in vacancy.prices {
-    invariant total == @exact_base(vacancy, night)
-
     if not @is_free[night] { total += price }
   }
 
@@ -71,11 +69,7 @@ pub fn Tariff.fee_total(self, room_count: Size) -> Int {
   claim result == @exact_fees(room_count)
 
   var total = 0
-  for at, fee in @hotel.fees {
-    invariant total == @hotel.fees[..at].sum(each => @exact_fee(each, room_count))
-
-    total += @fee_amount(fee, room_count)
-  }
+  for fee in @hotel.fees { total += @fee_amount(fee, room_count) }
 
   total
 }

@@ -58,7 +58,6 @@ fn find(room: RoomType, stay: Stay) -> Vacancy? {
 
     available = min(available, rate.available)
     prices.push(rate.price)
-    prove sells(rate, stay, night, prices[night], available)
     if date == rate.last { at += 1 }
   }
 

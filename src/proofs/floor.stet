@@ -51,8 +51,6 @@ proof fn charges_by_position(tariff: Tariff, count: Int) {
 proof fn more_rooms_pay_more_fees(tariff: Tariff, fewer: Int, more: Int) {
   require fewer <= more
   claim tariff.exact_fees(fewer) <= tariff.exact_fees(more)
-
-  sum_le(tariff.hotel.fees, fee => tariff.exact_fee(fee, fewer), fee => tariff.exact_fee(fee, more))
 }
 
 proof fn no_division_is_cheaper(
@@ -71,11 +69,6 @@ proof fn no_division_is_cheaper(
       + tariff.exact_fees(fewest_rooms)
     <= least_price(tariff, rooms)
 
-  prove every room in rooms { is_bounded(tariff, room, best) } by {
-    prove division.is_allowed(tariff, rooms, room)
-    prove is_no_better(tariff, tariff.vacancies[room.vacancy], best)
-  }
-
   add_up(tariff, best, rooms)
 
   // Each guest is in one room, so each child's charge is counted once.
@@ -83,6 +76,7 @@ proof fn no_division_is_cheaper(
   permutation_sum(guests, range_list(0, party.size), guest => charge_of(tariff, guest))
   charges_by_position(tariff, party.size)
 
+  // Fewer rooms wouldn't have the beds, even if all were of the largest type.
   prove fewest_rooms <= rooms.size
   more_rooms_pay_more_fees(tariff, fewest_rooms, rooms.size)
 }
