@@ -19,6 +19,8 @@ pub fn find_all(hotel: Hotel, stay: Stay) -> List<Vacancy> {
 fn find(room: RoomType, stay: Stay) -> Vacancy? {
   from room
 
+  claim if result is some(found) { identical(found.room, room) and found.available >= 1 }
+
   // Every night is sold at a rate for that night, which has the rooms and allows the stay.
   claim if result is some(found) {
     found.prices.size == stay.nights.size and every night in 0..stay.nights.size {
@@ -40,7 +42,7 @@ fn find(room: RoomType, stay: Stay) -> Vacancy? {
   // The rates are in order, so after one search each day's is the same as the last or the next.
   var at = room.rates.partition_point(rate => rate.last < stay.check_in)
   arrival = try room.rates.get(at)
-  if arrival.no_arrival { return none }
+  if arrival.no_arrival or arrival.available == 0 { return none }
 
   var available = arrival.available, prices = List<Cents>()
   prices.reserve(stay.nights.size)
