@@ -1,8 +1,11 @@
 // Puts each guest in one of the planner's rooms. The planner isn't trusted: its answer is checked
 // here every time.
+part proofs/division
+
 import ./planner { PlannedRoom }
 import ./stay { Stay, is_adult }
 import ./tariff { Tariff }
+import ./terms { Booked }
 
 // One room. `vacancy` is a position in the tariff's vacancies, and a guest is one in the party.
 pub data Placement { vacancy: Size, guests: List<Size> }
@@ -45,6 +48,14 @@ pub spec fn is_allowed(tariff: Tariff, rooms: [Placement], room: Placement) -> B
     and room.guests.size <= vacancy.room.sleeps
     and 1 <= room.guests.count(guest => ages[guest] >= 18) <= vacancy.room.max_adults
     and rooms.count(other => other.vacancy == room.vacancy) <= vacancy.available
+}
+
+// Whether the booking has the same rooms, named as the hotel names them.
+pub spec fn is_booked_as(tariff: Tariff, rooms: [Placement], booking: [Booked]) -> Bool {
+  rooms.size == booking.size and every i, room in rooms {
+    tariff.vacancies.get(room.vacancy)?.room.id == booking[i].room
+      and room.guests == booking[i].guests
+  }
 }
 
 fn check(tariff: Tariff, rooms: [Placement]) -> Bool {

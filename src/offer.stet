@@ -3,9 +3,10 @@ import json { Json }
 import time { Date }
 import ./division { Placement }
 import ./floor
-import ./hotel { Name }
+import ./hotel { Hotel, Name }
 import ./stay { Stay, is_adult }
 import ./tariff { Tariff, extra_adult_charge }
+import ./terms
 
 // The amount covers the room, its extra adults and its children.
 pub data Night { date: Date, amount: Int, free: Bool }
@@ -39,13 +40,25 @@ pub spec fn has_every_night(room: Room, stay: Stay) -> Bool {
     and every i, night in room.nights { night.date == stay.nights[i] }
 }
 
+// The rooms that an offer names, and who is in each.
+pub spec fn booking_of(rooms: [Room]) -> [terms.Booked] {
+  rooms.map(each => terms.Booked { room: each.room, guests: each.guests })
+}
+
+// **The hotel that an offer names would sell the rooms that it names.**
+pub spec fn is_sold_by(offer: Offer, hotel: Hotel, stay: Stay) -> Bool {
+  offer.hotel == hotel.id and terms.accepts(hotel, stay, booking_of(offer.rooms))
+}
+
 // Returns the offer for the cheapest division of the party, or none if the hotel can't take it.
 pub fn cheapest(tariff: Tariff) -> Offer? {
   claim if result is some(offer) { covers(offer, tariff.stay) }
+  claim if result is some(offer) { is_sold_by(offer, tariff.hotel, tariff.stay) }
   claim if result is some(offer) { floor.of(tariff) is some(least) and least <= offer.price }
 
   placements = try division.cheapest(tariff)
   rooms = price_rooms(tariff, placements)
+  proof division.sound_rooms_are_accepted(tariff, placements, booking_of(rooms))
   Offer(tariff.hotel.id, rooms, list_fees(tariff, rooms.size))
 }
 
@@ -75,6 +88,7 @@ fn price_rooms(tariff: Tariff, placements: [Placement]) -> List<Room> {
   }
 
   claim result.size == placements.size
+  claim division.is_booked_as(tariff, placements, booking_of(result))
   claim result.sum(room => room.nights.sum(night => night.amount))
     >= placements.sum(room => floor.least_room_price(tariff, room))
 
@@ -86,6 +100,7 @@ fn price_rooms(tariff: Tariff, placements: [Placement]) -> List<Room> {
 
 fn price_room(tariff: Tariff, placement: Placement) -> Room {
   claim result.guests == placement.guests and has_every_night(result, tariff.stay)
+  claim tariff.vacancies.get(placement.vacancy)?.room.id == result.room
   claim result.nights.sum(night => night.amount) >= floor.least_room_price(tariff, placement)
 
   ages = tariff.stay.ages

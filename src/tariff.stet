@@ -11,6 +11,7 @@ pub type Tariff {
 }
   claim @is_free.size == @stay.nights.size
   claim every each in @vacancies { each.prices.size == @stay.nights.size }
+  claim vacancy.are_all_of(@vacancies, @hotel, @stay)
 
 pub fn Tariff.new(hotel: Hotel, stay: Stay) -> Tariff {
   claim identical(result.hotel, hotel) and identical(result.stay, stay)
