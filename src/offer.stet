@@ -41,8 +41,10 @@ pub spec fn has_every_night(room: Room, stay: Stay) -> Bool {
 }
 
 // The rooms that an offer names, and who is in each.
-pub spec fn booking_of(rooms: [Room]) -> [terms.Booked] {
-  rooms.map(each => terms.Booked { room: each.room, guests: each.guests })
+pub spec fn booking_of(rooms: [Room]) -> [terms.Booked] { rooms.map(room => booked_as(room)) }
+
+pub spec fn booked_as(room: Room) -> terms.Booked {
+  terms.Booked { room: room.room, guests: room.guests }
 }
 
 // **The hotel that an offer names would sell the rooms that it names.**
@@ -50,10 +52,31 @@ pub spec fn is_sold_by(offer: Offer, hotel: Hotel, stay: Stay) -> Bool {
   offer.hotel == hotel.id and terms.accepts(hotel, stay, booking_of(offer.rooms))
 }
 
+// **Each amount is the one that the hotel's terms give,** no more and no less.
+pub spec fn is_priced_by(offer: Offer, hotel: Hotel, stay: Stay) -> Bool {
+  offer.price == terms.price(hotel, stay, booking_of(offer.rooms))
+    and (every room in offer.rooms { has_right_amounts(room, hotel, stay) })
+    and are_right_fees(offer.fees, hotel, stay, offer.rooms.size)
+}
+
+pub spec fn has_right_amounts(room: Room, hotel: Hotel, stay: Stay) -> Bool {
+  every i, night in room.nights {
+    night.amount == terms.night_amount(hotel, stay, booked_as(room), i)
+      and night.free == terms.is_free(hotel, stay, i)
+  }
+}
+
+pub spec fn are_right_fees(charges: [Charge], hotel: Hotel, stay: Stay, room_count: Int) -> Bool {
+  charges.size == hotel.fees.size and every i, fee in hotel.fees {
+    charges[i].name == fee.name and charges[i].amount == terms.fee_amount(fee, stay, room_count)
+  }
+}
+
 // Returns the offer for the cheapest division of the party, or none if the hotel can't take it.
 pub fn cheapest(tariff: Tariff) -> Offer? {
   claim if result is some(offer) { covers(offer, tariff.stay) }
   claim if result is some(offer) { is_sold_by(offer, tariff.hotel, tariff.stay) }
+  claim if result is some(offer) { is_priced_by(offer, tariff.hotel, tariff.stay) }
   claim if result is some(offer) { floor.of(tariff) is some(least) and least <= offer.price }
 
   placements = try division.cheapest(tariff)
@@ -71,6 +94,7 @@ fn Offer.new(hotel: Name, take rooms: List<Room>, take fees: List<Charge>) -> Of
 
 fn list_fees(tariff: Tariff, room_count: Size) -> List<Charge> {
   claim result.sum(fee => fee.amount) == tariff.exact_fees(room_count)
+  claim are_right_fees(result, tariff.hotel, tariff.stay, room_count)
 
   var charges = List<Charge>()
   for fee in tariff.hotel.fees {
@@ -89,6 +113,9 @@ fn price_rooms(tariff: Tariff, placements: [Placement]) -> List<Room> {
 
   claim result.size == placements.size
   claim division.is_booked_as(tariff, placements, booking_of(result))
+  claim every room in result { has_right_amounts(room, tariff.hotel, tariff.stay) }
+  claim result.sum(room => room.nights.sum(night => night.amount))
+    == booking_of(result).sum(each => terms.room_price(tariff.hotel, tariff.stay, each))
   claim result.sum(room => room.nights.sum(night => night.amount))
     >= placements.sum(room => floor.least_room_price(tariff, room))
 
@@ -101,6 +128,9 @@ fn price_rooms(tariff: Tariff, placements: [Placement]) -> List<Room> {
 fn price_room(tariff: Tariff, placement: Placement) -> Room {
   claim result.guests == placement.guests and has_every_night(result, tariff.stay)
   claim tariff.vacancies.get(placement.vacancy)?.room.id == result.room
+  claim has_right_amounts(result, tariff.hotel, tariff.stay)
+  claim result.nights.sum(night => night.amount)
+    == terms.room_price(tariff.hotel, tariff.stay, booked_as(result))
   claim result.nights.sum(night => night.amount) >= floor.least_room_price(tariff, placement)
 
   ages = tariff.stay.ages
@@ -109,8 +139,20 @@ fn price_room(tariff: Tariff, placement: Placement) -> Room {
   supplement = extra_adult_charge(vacancy.room, adults)
     + placement.guests.sum(guest => tariff.child_charge(ages[guest]))
 
+  spec booked = terms.Booked { room: vacancy.room.id, guests: placement.guests }
+  prove adults == terms.adults_among(tariff.stay, placement.guests)
+  prove placement.guests.sum(guest => tariff.child_charge(ages[guest]))
+    == placement.guests.sum(guest => terms.child_charge(tariff.hotel, tariff.stay, guest))
+
   var nights = List<Night>()
   for i, date in tariff.stay.nights {
+    invariant every j, night in nights {
+      night.amount == terms.night_amount(tariff.hotel, tariff.stay, booked, j)
+        and night.free == tariff.is_free[j]
+    }
+
+    invariant nights.sum(night => night.amount)
+      == range_list(0, i).sum(j => terms.night_amount(tariff.hotel, tariff.stay, booked, j))
     invariant nights.sum(night => night.amount)
       == tariff.exact_base(vacancy, i)
         + tariff.is_free[..i].count(is_free => not is_free) * supplement

@@ -54,7 +54,9 @@ pub fn Search.next(edit self) -> Event {
   claim @stay == old @stay and @ranking.wanted == old @ranking.wanted
   claim if result is :offer(made) { offer.covers(made, @stay) }
   claim if result is :offer(made) {
-    any hotel in @hotels { offer.is_sold_by(made, hotel, @stay) }
+    any hotel in @hotels {
+      offer.is_sold_by(made, hotel, @stay) and offer.is_priced_by(made, hotel, @stay)
+    }
   }
 
   // The ranking is of exactly the offers that were made, and the notice gives its top results.

@@ -38,4 +38,8 @@ pub fn Stay.new(check_in: Date, night_count: NightCount, ages: Party) -> Stay {
   Stay { check_in, check_out, nights, ages }
 }
 
-pub fn Stay.adult_count(self) -> Size { @ages.count(age => is_adult(age)) }
+pub fn Stay.adult_count(self) -> Size {
+  claim result == @ages.count(age => age >= 18)
+
+  @ages.count(age => is_adult(age))
+}

@@ -1,6 +1,7 @@
 // What one hotel charges for one stay, piece by piece, before the party is divided among rooms.
 import ./hotel { Cents, Fee, Hotel, RoomType }
 import ./stay { Age, Stay, is_adult }
+import ./terms
 import ./vacancy { Vacancy }
 
 pub type Tariff {
@@ -10,6 +11,7 @@ pub type Tariff {
   pub readonly is_free: List<Bool>,  // one for each night
 }
   claim @is_free.size == @stay.nights.size
+  claim every night, is_free in @is_free { is_free == terms.is_free(@hotel, @stay, night) }
   claim every each in @vacancies { each.prices.size == @stay.nights.size }
   claim vacancy.are_all_of(@vacancies, @hotel, @stay)
 
@@ -22,6 +24,8 @@ pub fn Tariff.new(hotel: Hotel, stay: Stay) -> Tariff {
 
 // The first night is night 0.
 fn is_free_night(hotel: Hotel, stay: Stay, night: Size) -> Bool {
+  claim result == terms.is_free(hotel, stay, night)
+
   date = stay.nights[night]
   hotel.free_nights.any(offer => offer.first <= date <= offer.last and (night + 1) % offer.nth == 0)
 }
@@ -50,13 +54,17 @@ pub fn extra_adult_charge(room: RoomType, adults: Size) -> Int {
 // What a guest pays for a night as a child, in any room. One who is too young for every charge
 // stays free.
 pub fn Tariff.child_charge(self, age: Age) -> Cents {
+  claim every guest, each in @stay.ages {
+    if each == age { result == terms.child_charge(@hotel, @stay, guest) }
+  }
+
   if is_adult(age) { return 0 }
   @hotel.child_charges.last_where(charge => charge.from_age <= age)?.price else 0
 }
 
 // Fees are due on free nights too.
 pub fn Tariff.fee_amount(self, fee: Fee, room_count: Size) -> Int {
-  claim result == @exact_fee(fee, room_count)
+  claim result == terms.fee_amount(fee, @stay, room_count)
 
   fee.amount * match fee.per {
     :stay => 1
@@ -86,15 +94,6 @@ pub spec fn Tariff.exact_base(self, vacancy: Vacancy, count: Int) -> Int {
   @exact_base(vacancy, count - 1) + price
 }
 
-pub spec fn Tariff.exact_fee(self, fee: Fee, room_count: Int) -> Int {
-  match fee.per {
-    :stay => fee.amount
-    :room => fee.amount * room_count
-    :room_night => fee.amount * room_count * @stay.nights.size
-    :adult_night => fee.amount * @stay.adult_count() * @stay.nights.size
-  }
-}
-
 pub spec fn Tariff.exact_fees(self, room_count: Int) -> Int {
-  @hotel.fees.sum(fee => @exact_fee(fee, room_count))
+  @hotel.fees.sum(fee => terms.fee_amount(fee, @stay, room_count))
 }

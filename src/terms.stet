@@ -1,7 +1,7 @@
-// What a hotel will sell, as README.md states it. It's only for claims, and reads nothing but the
-// hotel's entry in the file and the stay, so that a slip in the pricing code can't be in here too.
+// What a hotel will sell and for how much, as README.md states it. It's only for claims, and calls
+// none of the pricing code, so that a slip there can't be in here too.
 import time { Date }
-import ./hotel { Hotel, Name, Rate, RoomType }
+import ./hotel { Fee, Hotel, Name, Rate, RoomType }
 import ./stay { Stay }
 
 // One room of a booking: the id of its type, and its guests, by their positions in the party.
@@ -50,4 +50,47 @@ pub proof fn ids_name_one_type(hotel: Hotel) {
   claim every kind in hotel.rooms { type_named(hotel, kind.id) == kind }
 
   prove hotel.rooms.map(room => room.id).all_distinct(id => id)
+}
+
+// ## Amounts
+
+pub spec fn price(hotel: Hotel, stay: Stay, booking: [Booked]) -> Int {
+  booking.sum(each => room_price(hotel, stay, each))
+    + hotel.fees.sum(fee => fee_amount(fee, stay, booking.size))
+}
+
+pub spec fn room_price(hotel: Hotel, stay: Stay, booked: Booked) -> Int {
+  range_list(0, stay.nights.size).sum(night => night_amount(hotel, stay, booked, night))
+}
+
+// The first night is night 0. One that the hotel doesn't sell has no amount, and counts as 0.
+pub spec fn night_amount(hotel: Hotel, stay: Stay, booked: Booked, night: Int) -> Int {
+  kind = type_named(hotel, booked.room) else return 0
+  date = stay.nights.get(night) else return 0
+  rate = rate_on(kind, date) else return 0
+  if is_free(hotel, stay, night) { return 0 }
+
+  rate.price
+    + max(adults_among(stay, booked.guests) - kind.included_adults, 0) * kind.extra_adult
+    + booked.guests.sum(guest => child_charge(hotel, stay, guest))
+}
+
+pub spec fn is_free(hotel: Hotel, stay: Stay, night: Int) -> Bool {
+  stay.nights.get(night) is some(date) and any deal in hotel.free_nights {
+    deal.first <= date <= deal.last and night % deal.nth == deal.nth - 1
+  }
+}
+
+pub spec fn child_charge(hotel: Hotel, stay: Stay, guest: Int) -> Int {
+  age = stay.ages.get(guest) else return 0
+  hotel.child_charges.last_where(charge => charge.from_age <= age < 18)?.price else 0
+}
+
+pub spec fn fee_amount(fee: Fee, stay: Stay, room_count: Int) -> Int {
+  match fee.per {
+    :stay => fee.amount
+    :room => fee.amount * room_count
+    :room_night => fee.amount * room_count * stay.nights.size
+    :adult_night => fee.amount * stay.ages.count(age => age >= 18) * stay.nights.size
+  }
 }
