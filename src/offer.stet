@@ -158,6 +158,9 @@ fn price_room(tariff: Tariff, placement: Placement) -> Room {
         + tariff.is_free[..i].count(is_free => not is_free) * supplement
 
     free = tariff.is_free[i]
+    prove terms.rate_on(vacancy.room, date)?.price == vacancy.prices[i]
+    prove terms.night_amount(tariff.hotel, tariff.stay, booked, i)
+      == if free { 0 } else { vacancy.prices[i] + supplement }
     nights.push(Night { date, amount: if free { 0 } else { vacancy.prices[i] + supplement }, free })
   }
 

@@ -6,12 +6,14 @@ import ./offer { Offer }
 import ./ranking { Entry, Ranking, TopCount }
 import ./stay { Stay }
 import ./tariff { Tariff }
+import ./terms
+import ./vacancy
 
 // `hotel` is a position in the search's hotels.
 data Candidate { hotel: Size, floor: Int }
 
 pub type Search {
-  hotels: [Hotel],
+  pub readonly hotels: [Hotel],
   pub readonly stay: Stay,
   candidates: List<Candidate>,
   finished: Size = 0,  // how many of the candidates have been priced
@@ -22,6 +24,14 @@ pub type Search {
   claim every each in @candidates {
     each.hotel < @hotels.size and floor_of(@hotels[each.hotel], @stay) == each.floor
   }
+  // Each hotel that has a room for the stay is a candidate, once.
+  claim @candidates.all_distinct(each => each.hotel)
+  claim every at, hotel in @hotels {
+    if terms.has_room(hotel, @stay) {
+      any each in @candidates { each.hotel == at }
+    }
+  }
+  claim @candidates.size == @hotels.count(hotel => terms.has_room(hotel, @stay))
   claim every j in 0..@candidates.size {
     every i in 0..j { @candidates[i].floor <= @candidates[j].floor }
   }
@@ -29,33 +39,74 @@ pub type Search {
     @ranking.stands_against(@candidates[@finished].floor)
   }
 
+// The positions of the hotels that have been priced, in that order.
+pub spec fn Search.priced(self) -> [Size] { @candidates[..@finished].map(each => each.hotel) }
+
 // `no_offer` means that a hotel turned out not to have enough rooms for the party.
 pub type Event = offer(Offer) | no_offer | settled(top: List<Entry>, unfinished: Size) | done
 
 // The tariff is worked out again when the hotel is priced. To keep them all would take memory for
 // every night of every room in the city.
-fn floor_of(hotel: Hotel, stay: Stay) -> Int? { floor.of(Tariff(hotel, stay)) }
+fn floor_of(hotel: Hotel, stay: Stay) -> Int? {
+  claim (result is not none) == terms.has_room(hotel, stay)
+
+  tariff = Tariff(hotel, stay)
+  proof vacancy.none_without_room(tariff.vacancies, hotel, stay)
+  floor.of(tariff)
+}
 
 pub fn Search.new(hotels: [Hotel], take stay: Stay, wanted: TopCount) -> Search {
   claim result.stay == old stay and result.ranking.wanted == wanted
+  claim identical(result.hotels, hotels) and result.priced() == []
   claim result.ranking.added == [] and not result.is_settled
 
   var candidates = List<Candidate>()
   for at, hotel in hotels {
+    invariant candidates.all_distinct(each => each.hotel)
+    invariant every each in candidates { each.hotel < at }
+
     if floor_of(hotel, stay) is some(floor) { candidates.push(Candidate { hotel: at, floor }) }
   }
 
+  spec unsorted = candidates
   candidates.sort_by_int(each => each.floor)
+  proof permutation_distinct(candidates, unsorted, each => each.hotel)
   Search { hotels, stay, candidates, ranking: Ranking(wanted) }
+}
+
+pub spec fn is_answer_of(hotel: Hotel, stay: Stay, event: Event) -> Bool {
+  if event is :offer(made) {
+    offer.is_sold_by(made, hotel, stay) and offer.is_priced_by(made, hotel, stay)
+  } else {
+    true
+  }
 }
 
 // Prices at most one hotel.
 pub fn Search.next(edit self) -> Event {
   claim @stay == old @stay and @ranking.wanted == old @ranking.wanted
   claim if result is :offer(made) { offer.covers(made, @stay) }
-  claim if result is :offer(made) {
-    any hotel in @hotels {
-      offer.is_sold_by(made, hotel, @stay) and offer.is_priced_by(made, hotel, @stay)
+  claim identical(@hotels, old @hotels)
+
+  // **No hotel is priced twice,** and an offer is from the one that was priced.
+  claim if result is :offer(_) | :no_offer {
+    @priced().last() is some(at)
+      and @priced() == (old self).priced() + [at]
+      and not (old self).priced().has(at)
+      and at < @hotels.size
+      and is_answer_of(@hotels[at], @stay, result)
+  } else {
+    @priced() == (old self).priced()
+  }
+
+  // **No hotel is left out.** The notice counts those that are left, and at the end none is.
+  claim if result is :settled(_, unfinished) {
+    @priced().size + unfinished == @hotels.count(hotel => terms.has_room(hotel, @stay))
+  }
+
+  claim if result is :done {
+    every at, hotel in @hotels {
+      if terms.has_room(hotel, @stay) { @priced().has(at) }
     }
   }
 

@@ -42,6 +42,11 @@ pub spec fn sells(kind: RoomType, stay: Stay, count: Int) -> Bool {
     }
 }
 
+// Whether the hotel has any room for the stay, though it may not have enough for the party.
+pub spec fn has_room(hotel: Hotel, stay: Stay) -> Bool {
+  any kind in hotel.rooms { sells(kind, stay, 1) }
+}
+
 pub spec fn type_named(hotel: Hotel, id: Name) -> RoomType? {
   hotel.rooms.first_where(kind => kind.id == id)
 }

@@ -13,7 +13,8 @@ pub type Vacancy {
 
 // It has the hotel's own prices, and just as many rooms as the hotel would sell.
 pub spec fn Vacancy.is_right_for(self, stay: Stay) -> Bool {
-  terms.sells(@room, stay, @available)
+  @available >= 1
+    and terms.sells(@room, stay, @available)
     and not terms.sells(@room, stay, @available + 1)
     and @prices.size == stay.nights.size
     and every i, night in stay.nights { terms.rate_on(@room, night)?.price == @prices[i] }
@@ -149,4 +150,14 @@ proof fn next_rate_is_the_only_one(room: RoomType, at: Int, day: Date) {
     == if room.rates.get(at) is some(rate) and rate.first <= day { some(rate) } else { none }
 
   rates_are_in_order(room, room.rates.size)
+}
+
+pub proof fn none_without_room(vacancies: [Vacancy], hotel: Hotel, stay: Stay) {
+  require are_all_of(vacancies, hotel, stay)
+  claim (vacancies.size > 0) == terms.has_room(hotel, stay)
+
+  if vacancies.size > 0 {
+    prove terms.sells(vacancies[0].room, stay, 1)
+    prove hotel.rooms.has(vacancies[0].room)
+  }
 }
