@@ -6,6 +6,7 @@ import ./planner { PlannedRoom }
 import ./stay { Stay, is_adult }
 import ./tariff { Tariff }
 import ./terms { Booked }
+import ./vacancy { Vacancy }
 
 // One room. `vacancy` is a position in the tariff's vacancies, and a guest is one in the party.
 pub data Placement { vacancy: Size, guests: List<Size> }
@@ -13,21 +14,34 @@ pub data Placement { vacancy: Size, guests: List<Size> }
 // Returns none if the hotel can't take the party.
 pub fn cheapest(tariff: Tariff) -> List<Placement>? {
   claim if result is some(rooms) { is_sound(tariff, rooms) }
+  claim every rival: List<Placement> {
+    if is_sound(tariff, rival) { result is some(rooms) and is_as_good(tariff, rooms, rival) }
+  }
 
-  rooms = place_guests(tariff.stay, try planner.cheapest_rooms(tariff))
+  proof every_division_has_a_plan(tariff)
+  plan = try planner.cheapest_rooms(tariff)
+  rooms = place_guests(tariff.stay, plan)
   if not check(tariff, rooms) { panic("the planner's rooms don't suit the party") }
+  proof price_follows_the_plan(tariff, plan, rooms)
   rooms
 }
 
 // Fills the rooms in order, with the adults and the children in the order that they were listed.
 fn place_guests(stay: Stay, plan: [PlannedRoom]) -> List<Placement> {
+  claim is_planned_as(stay, plan, result)
+
   everyone: List<Size> = List.filled_by(stay.ages.size, guest => guest)
   adults = everyone.filter(guest => is_adult(stay.ages[guest]))
   children = everyone.filter(guest => not is_adult(stay.ages[guest]))
 
   var rooms = List<Placement>(), adults_left = adults[..], children_left = children[..]
-  for room in plan {
+  for at, room in plan {
+    invariant is_planned_as(stay, plan[..at], rooms)
+    invariant every guest in adults_left { stay.ages.get(guest) is some(age) and age >= 18 }
+    invariant every guest in children_left { stay.ages.get(guest) is some(age) and age < 18 }
+
     guests = adults_left[..room.adults] + children_left[..room.children]
+    prove terms.adults_among(stay, guests) == room.adults
     rooms.push(Placement { vacancy: room.vacancy, guests })
     adults_left = adults_left[room.adults..]
     children_left = children_left[room.children..]
@@ -46,8 +60,33 @@ pub spec fn is_allowed(tariff: Tariff, rooms: [Placement], room: Placement) -> B
   tariff.vacancies.get(room.vacancy) is some(vacancy)
     and (every guest in room.guests { guest < ages.size })
     and room.guests.size <= vacancy.room.sleeps
-    and 1 <= room.guests.count(guest => ages[guest] >= 18) <= vacancy.room.max_adults
+    and 1 <= terms.adults_among(tariff.stay, room.guests) <= vacancy.room.max_adults
     and rooms.count(other => other.vacancy == room.vacancy) <= vacancy.available
+}
+
+pub spec fn is_as_good(tariff: Tariff, rooms: [Placement], rival: [Placement]) -> Bool {
+  price_of(tariff, rooms) < price_of(tariff, rival)
+    or (price_of(tariff, rooms) == price_of(tariff, rival) and rooms.size <= rival.size)
+}
+
+pub spec fn price_of(tariff: Tariff, rooms: [Placement]) -> Int {
+  rooms.sum(room => room_price(tariff, room)) + tariff.exact_fees(rooms.size)
+}
+
+pub spec fn room_price(tariff: Tariff, room: Placement) -> Int {
+  vacancy = tariff.vacancies.get(room.vacancy) else return 0
+  tariff.exact_base(vacancy, vacancy.prices.size)
+    + tariff.paid_nights() * supplement(tariff, vacancy, room.guests)
+}
+
+// What a room's extra adults and children pay for a night.
+pub spec fn supplement(tariff: Tariff, vacancy: Vacancy, guests: [Size]) -> Int {
+  extra_adults = max(terms.adults_among(tariff.stay, guests) - vacancy.room.included_adults, 0)
+  extra_adults * vacancy.room.extra_adult + child_charges(tariff, guests)
+}
+
+pub spec fn child_charges(tariff: Tariff, guests: [Size]) -> Int {
+  guests.sum(guest => terms.child_charge(tariff.hotel, tariff.stay, guest))
 }
 
 // Whether the booking has the same rooms, named as the hotel names them.

@@ -72,16 +72,31 @@ pub spec fn are_right_fees(charges: [Charge], hotel: Hotel, stay: Stay, room_cou
   }
 }
 
+// **A hotel that can take the party makes an offer, and no booking there is cheaper.** Nor is one
+// at the same price in fewer rooms.
+pub spec fn is_cheapest(answer: Offer?, hotel: Hotel, stay: Stay) -> Bool {
+  every booking: List<terms.Booked> {
+    if terms.accepts(hotel, stay, booking) {
+      answer is some(offer)
+        and offer.price <= terms.price(hotel, stay, booking)
+        and (offer.price < terms.price(hotel, stay, booking) or offer.rooms.size <= booking.size)
+    }
+  }
+}
+
 // Returns the offer for the cheapest division of the party, or none if the hotel can't take it.
 pub fn cheapest(tariff: Tariff) -> Offer? {
   claim if result is some(offer) { covers(offer, tariff.stay) }
   claim if result is some(offer) { is_sold_by(offer, tariff.hotel, tariff.stay) }
   claim if result is some(offer) { is_priced_by(offer, tariff.hotel, tariff.stay) }
+  claim is_cheapest(result, tariff.hotel, tariff.stay)
   claim if result is some(offer) { floor.of(tariff) is some(least) and least <= offer.price }
 
+  proof division.every_booking_is_a_division(tariff)
   placements = try division.cheapest(tariff)
   rooms = price_rooms(tariff, placements)
   proof division.sound_rooms_are_accepted(tariff, placements, booking_of(rooms))
+  proof division.prices_agree(tariff, placements, booking_of(rooms))
   Offer(tariff.hotel.id, rooms, list_fees(tariff, rooms.size))
 }
 
@@ -143,6 +158,7 @@ fn price_room(tariff: Tariff, placement: Placement) -> Room {
   prove adults == terms.adults_among(tariff.stay, placement.guests)
   prove placement.guests.sum(guest => tariff.child_charge(ages[guest]))
     == placement.guests.sum(guest => terms.child_charge(tariff.hotel, tariff.stay, guest))
+  prove supplement == division.supplement(tariff, vacancy, placement.guests)
 
   var nights = List<Night>()
   for i, date in tariff.stay.nights {
@@ -158,9 +174,7 @@ fn price_room(tariff: Tariff, placement: Placement) -> Room {
         + tariff.is_free[..i].count(is_free => not is_free) * supplement
 
     free = tariff.is_free[i]
-    prove terms.rate_on(vacancy.room, date)?.price == vacancy.prices[i]
-    prove terms.night_amount(tariff.hotel, tariff.stay, booked, i)
-      == if free { 0 } else { vacancy.prices[i] + supplement }
+    proof division.amount_of_night(tariff, vacancy, booked, i)
     nights.push(Night { date, amount: if free { 0 } else { vacancy.prices[i] + supplement }, free })
   }
 

@@ -1,5 +1,7 @@
-// Why a division that passes the check is a booking that the hotel would take.
+// How a plan, a division and a booking of the same rooms agree on what's allowed and on its price.
 part of division
+
+// ## Divisions and bookings
 
 pub proof fn sound_rooms_are_accepted(tariff: Tariff, rooms: [Placement], booking: [Booked]) {
   require is_booked_as(tariff, rooms, booking), is_sound(tariff, rooms)
@@ -11,11 +13,109 @@ pub proof fn sound_rooms_are_accepted(tariff: Tariff, rooms: [Placement], bookin
   } by {
     counts_agree(tariff, rooms, booking, rooms[i].vacancy)
     prove is_allowed(tariff, rooms, rooms[i])
-    count_same(
-      rooms[i].guests,
-      guest => tariff.stay.ages[guest] >= 18,
-      guest => tariff.stay.ages.get(guest) is some(age) and age >= 18,
-    )
+  }
+}
+
+spec fn placements_of(tariff: Tariff, booking: [Booked]) -> [Placement] {
+  booking.map(each => Placement {
+    vacancy: tariff.vacancies.find_where(vacancy => vacancy.room.id == each.room) else 0,
+    guests: each.guests,
+  })
+}
+
+pub proof fn every_booking_is_a_division(tariff: Tariff) {
+  claim every booking: List<Booked> {
+    if terms.accepts(tariff.hotel, tariff.stay, booking) {
+      any rooms: List<Placement> {
+        is_sound(tariff, rooms)
+          and rooms.size == booking.size
+          and price_of(tariff, rooms) == terms.price(tariff.hotel, tariff.stay, booking)
+      }
+    }
+  } by {
+    spec rooms = placements_of(tariff, booking)
+    accepted_rooms_are_vacant(tariff, booking)
+    accepted_rooms_are_sound(tariff, rooms, booking)
+    prices_agree(tariff, rooms, booking)
+  }
+}
+
+proof fn accepted_rooms_are_vacant(tariff: Tariff, booking: [Booked]) {
+  require terms.accepts(tariff.hotel, tariff.stay, booking)
+  claim is_booked_as(tariff, placements_of(tariff, booking), booking)
+
+  prove every each in booking {
+    any vacancy in tariff.vacancies { vacancy.room.id == each.room }
+  } by {
+    prove terms.accepts_room(tariff.hotel, tariff.stay, booking, each)
+    prove booking.count(other => other.room == each.room) >= 1
+    if terms.type_named(tariff.hotel, each.room) is some(kind) {
+      prove terms.sells(kind, tariff.stay, 1)
+    }
+  }
+}
+
+proof fn accepted_rooms_are_sound(tariff: Tariff, rooms: [Placement], booking: [Booked]) {
+  require is_booked_as(tariff, rooms, booking), terms.accepts(tariff.hotel, tariff.stay, booking)
+  claim is_sound(tariff, rooms)
+
+  flat_map_same(rooms, room => room.guests, booking, each => each.guests)
+  permutation_all(
+    rooms.flat_map(room => room.guests),
+    range_list(0, tariff.stay.ages.size),
+    guest => guest < tariff.stay.ages.size,
+  )
+  prove every i in 0..rooms.size { is_allowed(tariff, rooms, rooms[i]) } by {
+    counts_agree(tariff, rooms, booking, rooms[i].vacancy)
+    prove terms.accepts_room(tariff.hotel, tariff.stay, booking, booking[i])
+    prove tariff.vacancies[rooms[i].vacancy].is_right_for(tariff.stay)
+    prove rooms.count(other => other.vacancy == rooms[i].vacancy)
+      <= tariff.vacancies[rooms[i].vacancy].available
+  }
+}
+
+pub proof fn prices_agree(tariff: Tariff, rooms: [Placement], booking: [Booked]) {
+  require is_booked_as(tariff, rooms, booking)
+  claim price_of(tariff, rooms) == terms.price(tariff.hotel, tariff.stay, booking)
+
+  prove every i in 0..rooms.size {
+    room_price(tariff, rooms[i]) == terms.room_price(tariff.hotel, tariff.stay, booking[i])
+  } by {
+    add_up_nights(tariff, tariff.vacancies[rooms[i].vacancy], booking[i], tariff.stay.nights.size)
+  }
+
+  prove rooms.sum(room => room_price(tariff, room))
+    == booking.sum(each => terms.room_price(tariff.hotel, tariff.stay, each))
+}
+
+pub proof fn amount_of_night(tariff: Tariff, vacancy: Vacancy, booked: Booked, night: Int) {
+  require vacancy.is_right_for(tariff.stay),
+    terms.type_named(tariff.hotel, booked.room) == vacancy.room
+  require 0 <= night < tariff.stay.nights.size
+  claim terms.night_amount(tariff.hotel, tariff.stay, booked, night)
+    == if tariff.is_free[night] {
+      0
+    } else {
+      vacancy.prices[night] + supplement(tariff, vacancy, booked.guests)
+    }
+
+  prove terms.rate_on(vacancy.room, tariff.stay.nights[night])?.price == vacancy.prices[night]
+}
+
+proof fn add_up_nights(tariff: Tariff, vacancy: Vacancy, booked: Booked, count: Int) {
+  require vacancy.is_right_for(tariff.stay),
+    terms.type_named(tariff.hotel, booked.room) == vacancy.room
+  require 0 <= count <= tariff.stay.nights.size
+  claim range_list(0, count)
+      .sum(night => terms.night_amount(tariff.hotel, tariff.stay, booked, night))
+    == tariff.exact_base(vacancy, count)
+      + tariff.is_free[..count].count(is_free => not is_free) * supplement(
+        tariff, vacancy, booked.guests,
+      )
+
+  if count > 0 {
+    add_up_nights(tariff, vacancy, booked, count - 1)
+    amount_of_night(tariff, vacancy, booked, count - 1)
   }
 }
 
@@ -27,5 +127,116 @@ proof fn counts_agree(tariff: Tariff, rooms: [Placement], booking: [Booked], at:
 
   if rooms.size > 0 {
     counts_agree(tariff, rooms[..rooms.size - 1], booking[..booking.size - 1], at)
+  }
+}
+
+// ## Plans and divisions
+
+spec fn is_planned_as(stay: Stay, plan: [PlannedRoom], rooms: [Placement]) -> Bool {
+  plan.size == rooms.size and every i, room in rooms {
+    plan[i].vacancy == room.vacancy
+      and plan[i].adults == terms.adults_among(stay, room.guests)
+      and plan[i].adults + plan[i].children == room.guests.size
+  }
+}
+
+// The part of the price that's the same for every division.
+spec fn common_price(tariff: Tariff) -> Int {
+  opaque
+  tariff.exact_fees(0)
+    + tariff.paid_nights() * range_list(0, tariff.stay.ages.size)
+      .sum(guest => terms.child_charge(tariff.hotel, tariff.stay, guest))
+}
+
+proof fn each_room_adds_the_same_fees(tariff: Tariff, room_count: Int) {
+  claim tariff.exact_fees(room_count + 1) - tariff.exact_fees(room_count)
+    == tariff.exact_fees(1) - tariff.exact_fees(0)
+}
+
+proof fn add_up(tariff: Tariff, plan: [PlannedRoom], rooms: [Placement]) {
+  require is_planned_as(tariff.stay, plan, rooms)
+  require every room in rooms { room.vacancy < tariff.vacancies.size }
+
+  spec guests = rooms.flat_map(room => room.guests)
+
+  claim plan.sum(room => room.adults) == terms.adults_among(tariff.stay, guests)
+  claim plan.sum(room => room.adults) + plan.sum(room => room.children) == guests.size
+  claim every at in 0..tariff.vacancies.size {
+    plan.count(room => room.vacancy == at) == rooms.count(room => room.vacancy == at)
+  }
+
+  claim price_of(tariff, rooms)
+    == planner.cost_of(tariff, plan)
+      + tariff.exact_fees(0)
+      + tariff.paid_nights() * child_charges(tariff, guests)
+
+  if rooms.size > 0 {
+    spec last = rooms.size - 1
+    add_up(tariff, plan[..last], rooms[..last])
+    each_room_adds_the_same_fees(tariff, last)
+    prove room_price(tariff, rooms[last]) + tariff.exact_fees(1) - tariff.exact_fees(0)
+      == planner.room_cost(tariff, plan[last].vacancy, plan[last].adults)
+        + tariff.paid_nights() * child_charges(tariff, rooms[last].guests)
+    prove child_charges(tariff, guests)
+      == child_charges(tariff, rooms[..last].flat_map(room => room.guests))
+        + child_charges(tariff, rooms[last].guests)
+  }
+}
+
+proof fn adults_by_position(stay: Stay, count: Int) {
+  require 0 <= count <= stay.ages.size
+  claim range_list(0, count).count(guest => stay.ages.get(guest) is some(age) and age >= 18)
+    == stay.ages[..count].count(age => age >= 18)
+
+  if count > 0 { adults_by_position(stay, count - 1) }
+}
+
+proof fn price_follows_the_plan(tariff: Tariff, plan: [PlannedRoom], rooms: [Placement]) {
+  require is_planned_as(tariff.stay, plan, rooms), is_sound(tariff, rooms)
+  claim planner.suits(tariff, plan)
+  claim price_of(tariff, rooms) == planner.cost_of(tariff, plan) + common_price(tariff)
+
+  add_up(tariff, plan, rooms)
+  spec guests = rooms.flat_map(room => room.guests)
+  spec everyone = range_list(0, tariff.stay.ages.size)
+  permutation_sum(guests, everyone, guest => terms.child_charge(tariff.hotel, tariff.stay, guest))
+  permutation_filter(
+    guests,
+    everyone,
+    guest => tariff.stay.ages.get(guest) is some(age) and age >= 18,
+  )
+  adults_by_position(tariff.stay, tariff.stay.ages.size)
+  prove plan.sum(room => room.adults) == tariff.stay.adult_count()
+  prove every i in 0..plan.size { planner.fits(tariff, plan[i]) } by {
+    prove is_allowed(tariff, rooms, rooms[i])
+  }
+
+  prove every at, vacancy in tariff.vacancies {
+    rooms.count(room => room.vacancy == at) <= vacancy.available
+  } by {
+    if rooms.first_where(room => room.vacancy == at) is some(room) {
+      prove is_allowed(tariff, rooms, room)
+    }
+  }
+}
+
+spec fn plan_of(stay: Stay, rooms: [Placement]) -> [PlannedRoom] {
+  rooms.map(room => {
+    adults = Size.of(terms.adults_among(stay, room.guests)) else 0
+    PlannedRoom { vacancy: room.vacancy, adults, children: room.guests.size - adults }
+  })
+}
+
+proof fn every_division_has_a_plan(tariff: Tariff) {
+  claim every rooms: List<Placement> {
+    if is_sound(tariff, rooms) {
+      any plan: List<PlannedRoom> {
+        planner.suits(tariff, plan)
+          and plan.size == rooms.size
+          and price_of(tariff, rooms) == planner.cost_of(tariff, plan) + common_price(tariff)
+      }
+    }
+  } by {
+    price_follows_the_plan(tariff, plan_of(tariff.stay, rooms), rooms)
   }
 }
