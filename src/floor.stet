@@ -4,6 +4,7 @@ part proofs/floor
 
 import ./division { Placement }
 import ./tariff { Tariff }
+import ./terms
 
 // The best that any of a hotel's rooms does, in each respect.
 data Extremes { room_price: Int, bed_price: Int, beds: Int }
@@ -16,6 +17,8 @@ pub fn of(tariff: Tariff) -> Int? {
       if division.is_sound(tariff, rooms) { amount <= least_price(tariff, rooms) }
     }
   }
+
+  claim if result is some(amount) { terms.costs_at_least(tariff.hotel, tariff.stay, amount) }
 
   best = try find_extremes(tariff)
   guests = tariff.stay.ages.size
@@ -32,6 +35,7 @@ pub fn of(tariff: Tariff) -> Int? {
     }
   }
 
+  proof no_booking_is_cheaper(tariff, amount)
   amount
 }
 

@@ -1,5 +1,7 @@
 // One search. It prices the hotels one at a time, from the lowest floor up, and so can tell when no
 // hotel that's left could get into the top results.
+part proofs/search
+
 import ./floor
 import ./hotel { Hotel }
 import ./offer { Offer }
@@ -32,6 +34,11 @@ pub type Search {
     }
   }
   claim @candidates.size == @hotels.count(hotel => terms.has_room(hotel, @stay))
+  // No booking is below its hotel's floor, or below the offer that its hotel has made.
+  claim every each in @candidates { terms.costs_at_least(@hotels[each.hotel], @stay, each.floor) }
+  claim every i in 0..@finished {
+    has_answered(@hotels[@candidates[i].hotel], @stay, @ranking.added)
+  }
   claim every j in 0..@candidates.size {
     every i in 0..j { @candidates[i].floor <= @candidates[j].floor }
   }
@@ -49,6 +56,7 @@ pub type Event = offer(Offer) | no_offer | settled(top: List<Entry>, unfinished:
 // every night of every room in the city.
 fn floor_of(hotel: Hotel, stay: Stay) -> Int? {
   claim (result is not none) == terms.has_room(hotel, stay)
+  claim if result is some(amount) { terms.costs_at_least(hotel, stay, amount) }
 
   tariff = Tariff(hotel, stay)
   proof vacancy.none_without_room(tariff.vacancies, hotel, stay)
@@ -74,12 +82,29 @@ pub fn Search.new(hotels: [Hotel], take stay: Stay, wanted: TopCount) -> Search 
   Search { hotels, stay, candidates, ranking: Ranking(wanted) }
 }
 
+// Whether the event is the hotel's cheapest offer, or else it can't take the party.
 pub spec fn is_answer_of(hotel: Hotel, stay: Stay, event: Event) -> Bool {
   if event is :offer(made) {
-    offer.is_sold_by(made, hotel, stay) and offer.is_priced_by(made, hotel, stay)
+    offer.is_sold_by(made, hotel, stay)
+      and offer.is_priced_by(made, hotel, stay)
+      and offer.is_cheapest(made, hotel, stay)
   } else {
-    true
+    not terms.can_take(hotel, stay)
   }
+}
+
+// The hotel can't take the party, or it's listed at a price that no booking there is below.
+pub spec fn has_answered(hotel: Hotel, stay: Stay, entries: [Entry]) -> Bool {
+  not terms.can_take(hotel, stay) or any entry in entries {
+    entry.hotel == hotel.id and terms.costs_at_least(hotel, stay, entry.price)
+  }
+}
+
+// The hotel has no booking that should have been among the top results and isn't.
+pub spec fn cant_beat(hotel: Hotel, stay: Stay, top: [Entry], wanted: Int) -> Bool {
+  has_answered(hotel, stay, top)
+    or (top.size == wanted
+      and every entry in top { terms.costs_at_least(hotel, stay, entry.price) })
 }
 
 // Prices at most one hotel.
@@ -106,7 +131,7 @@ pub fn Search.next(edit self) -> Event {
 
   claim if result is :done {
     every at, hotel in @hotels {
-      if terms.has_room(hotel, @stay) { @priced().has(at) }
+      if terms.has_room(hotel, @stay) or terms.can_take(hotel, @stay) { @priced().has(at) }
     }
   }
 
@@ -119,6 +144,11 @@ pub fn Search.next(edit self) -> Event {
     }
 
   claim if result is :settled(top, _) { top == @ranking.top }
+
+  // **The notice leaves out no better deal,** at any hotel, whether or not it has been priced.
+  claim if result is :settled(top, _) {
+    every hotel in @hotels { cant_beat(hotel, @stay, top, @ranking.wanted) }
+  }
 
   // There's one notice, and it comes before the end.
   claim @is_settled == (old @is_settled or result is :settled(_, _))
@@ -140,10 +170,12 @@ pub fn Search.next(edit self) -> Event {
   }
 
   if can_settle and not @is_settled {
+    proof no_hotel_beats_the_top(self)
     @is_settled = true
     return :settled(@ranking.top, @candidates.size - @finished)
   }
 
+  proof takers_have_rooms(@hotels, @stay)
   candidate = upcoming else return :done
   @finished += 1
   made = offer.cheapest(Tariff(@hotels[candidate.hotel], @stay)) else return :no_offer

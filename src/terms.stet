@@ -42,6 +42,10 @@ pub spec fn sells(kind: RoomType, stay: Stay, count: Int) -> Bool {
     }
 }
 
+pub spec fn can_take(hotel: Hotel, stay: Stay) -> Bool {
+  any booking: List<Booked> { accepts(hotel, stay, booking) }
+}
+
 // Whether the hotel has any room for the stay, though it may not have enough for the party.
 pub spec fn has_room(hotel: Hotel, stay: Stay) -> Bool {
   any kind in hotel.rooms { sells(kind, stay, 1) }
@@ -57,11 +61,31 @@ pub proof fn ids_name_one_type(hotel: Hotel) {
   prove hotel.rooms.map(room => room.id).all_distinct(id => id)
 }
 
+pub proof fn a_booking_needs_a_room(hotel: Hotel, stay: Stay) {
+  claim if can_take(hotel, stay) { has_room(hotel, stay) }
+
+  prove every booking: List<Booked> {
+    if accepts(hotel, stay, booking) { has_room(hotel, stay) }
+  } by {
+    prove booking.size > 0
+    prove accepts_room(hotel, stay, booking, booking[0])
+    prove booking.count(other => other.room == booking[0].room) >= 1
+    if type_named(hotel, booking[0].room) is some(kind) { prove sells(kind, stay, 1) }
+  }
+}
+
 // ## Amounts
 
 pub spec fn price(hotel: Hotel, stay: Stay, booking: [Booked]) -> Int {
   booking.sum(each => room_price(hotel, stay, each))
     + hotel.fees.sum(fee => fee_amount(fee, stay, booking.size))
+}
+
+// Whether no booking that the hotel would take costs less than this.
+pub spec fn costs_at_least(hotel: Hotel, stay: Stay, amount: Int) -> Bool {
+  every booking: List<Booked> {
+    if accepts(hotel, stay, booking) { amount <= price(hotel, stay, booking) }
+  }
 }
 
 pub spec fn room_price(hotel: Hotel, stay: Stay, booked: Booked) -> Int {

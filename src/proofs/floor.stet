@@ -80,3 +80,35 @@ proof fn no_division_is_cheaper(
   prove fewest_rooms <= rooms.size
   more_rooms_pay_more_fees(tariff, fewest_rooms, rooms.size)
 }
+
+proof fn extra_adults_only_add(tariff: Tariff, room: Placement) {
+  require room.vacancy < tariff.vacancies.size
+  claim least_room_price(tariff, room) <= division.room_price(tariff, room)
+
+  sum_same(
+    room.guests,
+    guest => charge_of(tariff, guest),
+    guest => terms.child_charge(tariff.hotel, tariff.stay, guest),
+  )
+}
+
+proof fn no_booking_is_cheaper(tariff: Tariff, amount: Int) {
+  require every rooms: List<Placement> {
+    if division.is_sound(tariff, rooms) { amount <= least_price(tariff, rooms) }
+  }
+
+  claim terms.costs_at_least(tariff.hotel, tariff.stay, amount)
+
+  division.every_booking_is_a_division(tariff)
+  prove every rooms: List<Placement> {
+    if division.is_sound(tariff, rooms) { amount <= division.price_of(tariff, rooms) }
+  } by {
+    prove every room in rooms {
+      least_room_price(tariff, room) <= division.room_price(tariff, room)
+    } by {
+      extra_adults_only_add(tariff, room)
+    }
+
+    sum_le(rooms, room => least_room_price(tariff, room), room => division.room_price(tariff, room))
+  }
+}
