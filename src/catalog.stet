@@ -9,6 +9,12 @@ pub data File is Json { hotels: List<Hotel> }
 pub type Catalog { by_city: Map<Text, List<Hotel>> }
 
 pub fn Catalog.new(file: File) -> Catalog {
+  // A city has all of the file's hotels that are in it, and no others.
+  claim every city: Text {
+    result.hotels_in(city)
+      == file.hotels.filter(each => unicode.name_key(each.city) == unicode.name_key(city))
+  }
+
   Catalog { by_city: file.hotels.group_by(each => unicode.name_key(each.city)) }
 }
 

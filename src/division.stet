@@ -1,5 +1,5 @@
-// Puts each guest in one of the planner's rooms. The planner isn't trusted: its answer is checked
-// here every time.
+// Puts each guest in one of the planner's rooms. The result is checked every time, and it's proved
+// to pass, so the check is a second line of defense.
 part proofs/division
 
 import ./planner { PlannedRoom }
@@ -18,9 +18,13 @@ pub fn cheapest(tariff: Tariff) -> List<Placement>? {
     if is_sound(tariff, rival) { result is some(rooms) and is_as_good(tariff, rooms, rival) }
   }
 
+  // The check below never turns the planner's rooms down.
+  claim before check(_, rooms) { is_sound(tariff, rooms) }
+
   proof every_division_has_a_plan(tariff)
   plan = try planner.cheapest_rooms(tariff)
   rooms = place_guests(tariff.stay, plan)
+  proof a_plan_gives_sound_rooms(tariff, plan, rooms)
   if not check(tariff, rooms) { panic("the planner's rooms don't suit the party") }
   proof price_follows_the_plan(tariff, plan, rooms)
   rooms
@@ -28,15 +32,29 @@ pub fn cheapest(tariff: Tariff) -> List<Placement>? {
 
 // Fills the rooms in order, with the adults and the children in the order that they were listed.
 fn place_guests(stay: Stay, plan: [PlannedRoom]) -> List<Placement> {
+  proved require plan.sum(room => room.adults) == stay.adult_count()
+  proved require plan.sum(room => room.children) == stay.ages.size - stay.adult_count()
   claim is_planned_as(stay, plan, result)
+  claim is_permutation(result.flat_map(room => room.guests), range_list(0, stay.ages.size))
 
   everyone: List<Size> = List.filled_by(stay.ages.size, guest => guest)
   adults = everyone.filter(guest => is_adult(stay.ages[guest]))
   children = everyone.filter(guest => not is_adult(stay.ages[guest]))
 
+  prove everyone == range_list(0, stay.ages.size)
+  prove is_permutation(adults + children, everyone)
+  proof adults_by_position(stay, stay.ages.size)
+  prove adults.size == stay.adult_count()
+
   var rooms = List<Placement>(), adults_left = adults[..], children_left = children[..]
   for at, room in plan {
     invariant is_planned_as(stay, plan[..at], rooms)
+    invariant is_permutation(
+      rooms.flat_map(each => each.guests) + adults_left + children_left,
+      everyone,
+    )
+    invariant adults_left.size == plan[at..].sum(each => each.adults)
+    invariant children_left.size == plan[at..].sum(each => each.children)
     invariant every guest in adults_left { stay.ages.get(guest) is some(age) and age >= 18 }
     invariant every guest in children_left { stay.ages.get(guest) is some(age) and age < 18 }
 
@@ -98,9 +116,15 @@ pub spec fn is_booked_as(tariff: Tariff, rooms: [Placement], booking: [Booked]) 
 }
 
 fn check(tariff: Tariff, rooms: [Placement]) -> Bool {
-  claim if result { is_sound(tariff, rooms) }
+  claim result == is_sound(tariff, rooms)
 
   placed = rooms.flat_map(room => room.guests).sorted()
+  prove if is_sound(tariff, rooms) { placed == range_list(0, tariff.stay.ages.size) } by {
+    spec everyone = range_list(0, tariff.stay.ages.size)
+    prove is_permutation(placed, everyone)
+    permutation_sorted(placed, everyone, (a, b) => a < b)
+  }
+
   if placed.size != tariff.stay.ages.size { return false }
   for at, guest in placed {
     if guest != at { return false }
@@ -111,7 +135,7 @@ fn check(tariff: Tariff, rooms: [Placement]) -> Bool {
 }
 
 fn check_room(tariff: Tariff, rooms: [Placement], room: Placement) -> Bool {
-  claim if result { is_allowed(tariff, rooms, room) }
+  claim result == is_allowed(tariff, rooms, room)
 
   ages = tariff.stay.ages
   vacancy = tariff.vacancies.get(room.vacancy) else return false

@@ -55,16 +55,25 @@ proof fn accepted_rooms_are_vacant(tariff: Tariff, booking: [Booked]) {
   }
 }
 
+proof fn guests_are_in_the_party(rooms: [Placement], party_size: Int) {
+  require is_permutation(rooms.flat_map(room => room.guests), range_list(0, party_size))
+  claim every room in rooms {
+    every guest in room.guests { guest < party_size }
+  }
+
+  permutation_all(
+    rooms.flat_map(room => room.guests),
+    range_list(0, party_size),
+    guest => guest < party_size,
+  )
+}
+
 proof fn accepted_rooms_are_sound(tariff: Tariff, rooms: [Placement], booking: [Booked]) {
   require is_booked_as(tariff, rooms, booking), terms.accepts(tariff.hotel, tariff.stay, booking)
   claim is_sound(tariff, rooms)
 
   flat_map_same(rooms, room => room.guests, booking, each => each.guests)
-  permutation_all(
-    rooms.flat_map(room => room.guests),
-    range_list(0, tariff.stay.ages.size),
-    guest => guest < tariff.stay.ages.size,
-  )
+  guests_are_in_the_party(rooms, tariff.stay.ages.size)
   prove every i in 0..rooms.size { is_allowed(tariff, rooms, rooms[i]) } by {
     counts_agree(tariff, rooms, booking, rooms[i].vacancy)
     prove terms.accepts_room(tariff.hotel, tariff.stay, booking, booking[i])
@@ -238,5 +247,26 @@ proof fn every_division_has_a_plan(tariff: Tariff) {
     }
   } by {
     price_follows_the_plan(tariff, plan_of(tariff.stay, rooms), rooms)
+  }
+}
+
+proof fn a_plan_gives_sound_rooms(tariff: Tariff, plan: [PlannedRoom], rooms: [Placement]) {
+  spec guests = rooms.flat_map(room => room.guests)
+  spec party_size = tariff.stay.ages.size
+
+  require is_planned_as(tariff.stay, plan, rooms), planner.suits(tariff, plan)
+  require is_permutation(guests, range_list(0, party_size))
+
+  claim is_sound(tariff, rooms)
+
+  prove every i in 0..rooms.size { planner.fits(tariff, plan[i]) }
+  add_up(tariff, plan, rooms)
+  guests_are_in_the_party(rooms, party_size)
+  prove every i in 0..rooms.size { is_allowed(tariff, rooms, rooms[i]) } by {
+    prove planner.fits(tariff, plan[i])
+    prove rooms.count(other => other.vacancy == rooms[i].vacancy)
+      == plan.count(room => room.vacancy == plan[i].vacancy)
+    prove plan.count(room => room.vacancy == plan[i].vacancy)
+      <= tariff.vacancies[plan[i].vacancy].available
   }
 }
