@@ -4,7 +4,7 @@ import ./catalog { Catalog }
 import ./protocol {
   Ending, Notice, OfferReply, Query, Refusal, RefusalReason, Reply, Request, SearchId,
 }
-import ./search { Search }
+import ./search { Event, Search }
 
 // A running search holds a floor for each hotel in its city, so the rest wait in line to start.
 const max_running = 128
@@ -18,13 +18,58 @@ pub type Session {
   waiting: Deque<Query> = Deque(),
   running: Deque<Running> = Deque(),
 }
+  // Each open id has one search, which is either waiting or running, and no other id has any.
+  claim @waiting.items().all_distinct(query => query.id)
+  claim @running.items().all_distinct(each => each.id)
+  claim every query in @waiting {
+    @open.has(query.id) and every each in @running { each.id != query.id }
+  }
+  claim every each in @running { @open.has(each.id) }
+  claim every id in @open {
+    (any query in @waiting { query.id == id }) or any each in @running { each.id == id }
+  }
+  claim @running.size <= 128 and @open.size <= 10_000
 
-pub fn Session.new(hotels: Catalog) -> Session { Session { hotels } }
+pub fn Session.new(hotels: Catalog) -> Session {
+  claim identical(result.hotels, hotels) and result.open.size == 0
 
-pub fn Session.is_idle(self) -> Bool { @open.is_empty() }
+  Session { hotels }
+}
+
+pub fn Session.is_idle(self) -> Bool {
+  claim result == (@waiting.size == 0 and @running.size == 0)
+
+  @open.is_empty()
+}
 
 // Takes a request, and returns the reply if it has one right away.
 pub fn Session.handle(edit self, take request: Request) -> Reply? {
+  // A search goes to the back of the line, unless its id is in use or the connection is full.
+  claim if old request is :search(query) {
+    if (old @open).has(query.id) or old @open.size == 10_000 {
+      result is some(:refused(refused)) and refused.id == query.id and identical(self, old self)
+    } else {
+      result is none
+        and identical(@waiting.items(), old @waiting.items() + [query])
+        and @differs_only_in(old self, query.id)
+    }
+  }
+
+  // A cancel ends its own search, with a last message only if that was open.
+  claim if old request is :cancel(id) {
+    not @open.has(id)
+      and @differs_only_in(old self, id)
+      and if (old @open).has(id) {
+        result is some(:canceled(ending)) and ending.id == id
+      } else {
+        result is none
+      }
+  }
+
+  claim if old request is :invalid(id, _) {
+    result is some(:refused(refused)) and refused.id == id and identical(self, old self)
+  }
+
   match take request {
     :search(query) => @begin(query)
     :cancel(id) => @cancel(id)
@@ -65,7 +110,24 @@ fn Session.cancel(edit self, id: SearchId) -> Reply? {
 // Gives the next search its turn, and returns what it has to say, if anything. A search that starts
 // has its first turn at once.
 pub fn Session.step(edit self) -> Reply? {
-  var turn = try (@start_next() else @running.pop_front())
+  // **Only an open search speaks,** under its own id, and its `done` closes it.
+  claim if (old self).next_up() is some(id) {
+    (old @open).has(id)
+      and @differs_only_in(old self, id)
+      and (if result is some(reply) { is_about(reply, id) })
+      and @open.has(id) == (result is not some(:done(_)))
+  } else {
+    old @open.size == 0 and result is none and @open.size == 0
+  }
+
+  // **It says what that search would say alone,** and the search then goes to the back.
+  claim if (old self).search_up_next() is some(search) {
+    (after, event) = take_turn(search)
+    tells(result, event)
+      and (event is :done or identical(@running.items().last()?.search, some(after)))
+  }
+
+  var turn = try (start_next(edit @waiting, @running.size, @hotels) else @running.pop_front())
   id = turn.id
   reply: Reply? = match take turn.search.next() {
     :offer(offer) => :offer(OfferReply { id, offer })
@@ -81,8 +143,71 @@ pub fn Session.step(edit self) -> Reply? {
   reply
 }
 
-fn Session.start_next(edit self) -> Running? {
-  if @running.size >= max_running { return none }
-  Query { id, city, stay, top } = try @waiting.pop_front()
-  Running { id, search: Search(@hotels.hotels_in(city), stay, top) }
+fn start_next(edit waiting: Deque<Query>, running_count: Size, hotels: Catalog) -> Running? {
+  from hotels
+
+  if running_count >= max_running { return none }
+  Query { id, city, stay, top } = try waiting.pop_front()
+  Running { id, search: Search(hotels.hotels_in(city), stay, top) }
+}
+
+// ## For the claims alone
+
+// **Searches don't disturb each other.** Apart from the one with this id, the same searches are
+// open, each just where it was in its work and in the line.
+spec fn Session.differs_only_in(self, before: Session, id: Str) -> Bool {
+  identical(@hotels, before.hotels)
+    and (every other: Text { other == id or @open.has(other) == before.open.has(other) })
+    and identical(
+      @waiting.items().filter(query => query.id != id),
+      before.waiting.items().filter(query => query.id != id),
+    )
+    and identical(
+      @running.items().filter(each => each.id != id),
+      before.running.items().filter(each => each.id != id),
+    )
+}
+
+// The id of the search whose turn it is.
+spec fn Session.next_up(self) -> Text? {
+  if @running.size < 128 and @waiting.size > 0 {
+    @waiting.items()[0].id
+  } else {
+    @running.items().first()?.id
+  }
+}
+
+spec fn is_about(reply: Reply, id: Str) -> Bool {
+  match reply {
+    :offer(made) => made.id == id
+    :settled(notice) => notice.id == id
+    :done(ending) => ending.id == id
+    :canceled(_) | :refused(_) | :closing(_) => false
+  }
+}
+
+// The search whose turn it is. One that starts now is of the city and the stay that were asked for.
+fn Session.search_up_next(self) -> Search? {
+  if @running.size < 128 and @waiting.first() is some(query) {
+    Search(@hotels.hotels_in(query.city), query.stay, query.top)
+  } else {
+    @running.first()?.search
+  }
+}
+
+// What a search does with a turn, on its own.
+fn take_turn(search: Search) -> (Search, Event) {
+  var after = copy search
+  event = after.next()
+  (after, event)
+}
+
+spec fn tells(reply: Reply?, event: Event) -> Bool {
+  match event {
+    :offer(offer) => reply is some(:offer(made)) and made.offer == offer
+    :no_offer => reply is none
+    :settled(top, unfinished) =>
+      reply is some(:settled(notice)) and notice.top == top and notice.unfinished == unfinished
+    :done => reply is some(:done(_))
+  }
 }
