@@ -129,6 +129,34 @@ test "a new search is answered in the middle of a long one" {
   })
 }
 
+test "searches in line behind the 128 can be canceled, and their ids used again" {
+  with_server(hotels_at(List.filled_by(20, i => hotel.Cents(i + 1))), () => {
+    // The network fills long before the first search ends, so the last twelve haven't started.
+    beginning = begin("site", List.filled_by(140, i => search("s{i}") + "\n").join(""))
+    requests = ["s0", "s130", "s135"].map(id => `{"type":"cancel","id":"` + id + `"}`)
+      + ["s0", "s130", "s131"].map(id => search(id, guests: "40,40,40"))
+    replies = finish("site", beginning, requests.join("\n") + "\n")
+
+    for i in 0..140 {
+      prefix = "s{i} "
+      said = replies.filter_map(reply => reply.strip_prefix(prefix).map(rest => "{rest}"))
+      expect said == match i {
+        0 => whole_search(2).first_items(try said.find("canceled")) + ["canceled"] + whole_search(4)
+        130 => ["canceled"] + whole_search(4)
+        131 => ["duplicate_id"] + whole_search(2)
+        135 => ["canceled"]
+        else => whole_search(2)
+      }
+    }
+  })
+}
+
+// What a search of twenty hotels says, if the nth has a price of n times `step`.
+fn whole_search(step: Int) -> List<Text> {
+  offers = List.filled_by(20, i => "offer {(i + 1) * step}")
+  offers[..1] + ["settled"] + offers[1..] + ["done"]
+}
+
 test "half a request doesn't hold up the searches that are open" {
   with_server(hotels_at([20, 10]), () => {
     second = search("b") + "\r\n"

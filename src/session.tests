@@ -1,6 +1,8 @@
+import random
 import ./catalog { File }
 import ./hotel { Cents, Hotel }
 import ./samples { hotel_with, march, room }
+import ./stay
 
 // Lisbon has three hotels, and Porto has one.
 fn portugal() -> Catalog {
@@ -108,4 +110,102 @@ test "each search says just what it would say alone, until it's canceled" (actio
   }
 
   expect scripts.is_empty() and session.is_idle()
+}
+
+// ## More searches than can run at once
+
+// What a search has yet to do with its turns. An empty word is a turn in which it says nothing.
+data Script { id: Text, words: List<Text> }
+
+// A plain model of a connection, which keeps a script in place of each search.
+data Line { waiting: List<Script> = [], running: List<Script> = [] }
+
+fn Line.is_waiting(self, id: Str) -> Bool { @waiting.any(each => each.id == id) }
+
+fn Line.has(self, id: Str) -> Bool { @is_waiting(id) or @running.any(each => each.id == id) }
+
+fn Line.step(edit self) -> Text {
+  can_start = @running.size < 128 and not @waiting.is_empty()
+  if not can_start and @running.is_empty() { return "" }
+
+  var script = if can_start { @waiting.remove(0) } else { @running.remove(0) }
+  word = script.words.remove(0)
+  if not script.words.is_empty() { @running.push(script) }
+  if word.is_empty() { "" } else { "{script.id}:{word}" }
+}
+
+// Returns a request for some double rooms, and its script. The prices show which request a reply is
+// to, even if they share an id. No hotel has ten rooms.
+fn ask_for_rooms(id: SearchId, is_lisbon: Bool, rooms: Int) -> (Request, Script) {
+  words: List<Text> = if rooms >= 10 {
+    List.filled(if is_lisbon { 3 } else { 1 }, "") + ["settled", "done"]
+  } else if is_lisbon {
+    ["{100 * rooms}", "settled", "{200 * rooms}", "{300 * rooms}", "done"]
+  } else {
+    ["{50 * rooms}", "settled", "done"]
+  }
+
+  city: hotel.Name = if is_lisbon { "Lisbon" } else { "Porto" }
+  trip = march(1, 1, List.filled(2 * rooms, stay.Age(30)))
+  (:search(Query { id, city, stay: trip, top: 1 }), Script { id, words })
+}
+
+type Case = cancel_running | cancel_waiting | repeat_running | repeat_waiting | reuse_id
+
+// Asks, cancels and steps at random, on a session and on the model. Returns the cases that came up
+// while 128 searches were running and others were waiting.
+fn compare_with_line(seed: u64) -> List<Case> {
+  hotels = portugal()
+  var rng = random.new(seed), session = Session(hotels), line = Line {}
+  var used = Set<Text>(), cases = List<Case>()
+  for round in 0..700 {
+    // At first it only asks and steps, in turn, to fill the connection.
+    is_filling = round < 280
+    id: SearchId = "s{if is_filling { round / 2 } else { rng.below(180) }}"
+    is_crowded = line.running.size == 128 and not line.waiting.is_empty()
+    var case: Case? = none
+    match if is_filling { 3 * (round % 2) } else { rng.below(6) } {
+      0 | 1 => {
+        (request, script) = ask_for_rooms(id, rng.below(2) == 0, 1 + rng.below(10))
+        if line.has(id) {
+          case = if line.is_waiting(id) { :repeat_waiting } else { :repeat_running }
+          expect session.say(request) == "{id}:duplicate_id"
+        } else {
+          if not used.add(id) { case = :reuse_id }
+          expect session.say(request) == ""
+          line.waiting.push(script)
+        }
+      }
+      2 => {
+        if line.has(id) {
+          case = if line.is_waiting(id) { :cancel_waiting } else { :cancel_running }
+        }
+
+        expect session.say(:cancel(id)) == if line.has(id) { "{id}:canceled" } else { "" }
+        line.waiting.retain(each => each.id != id)
+        line.running.retain(each => each.id != id)
+      }
+      else => expect session.run(1).join("") == line.step()
+    }
+
+    if is_crowded and case is some(seen) { cases.push(seen) }
+  }
+
+  while not (line.waiting.is_empty() and line.running.is_empty()) {
+    expect session.run(1).join("") == line.step()
+  }
+
+  expect session.is_idle()
+  cases
+}
+
+test "a crowded connection does just what a plain line would" (seed: u64) {
+  set_time_limit(120s)
+  _ = compare_with_line(seed)
+}
+
+test "the crowded connections have each kind of cancel and repeated id, often" {
+  set_time_limit(120s)
+  cases = List.filled_by(12, seed => compare_with_line(u64(seed))).flatten()
+  for case in Case.all { expect cases.count(each => each == case) >= 10 }
 }
