@@ -25,6 +25,7 @@ test "the check turns down each kind of bad division" {
 
   expect not passes([double([0, 1]), double([2])])                 // a guest is left out
   expect not passes([double([0, 1]), family([1, 2, 3])])           // a guest is in two rooms
+  expect not passes([double([0, 1]), double([1, 3])])              // both of those
   expect not passes([double([0, 1]), family([2, 3, 4])])           // a stranger
   expect not passes([double([0, 1]), family([2]), double([3])])    // a child alone
   expect not passes([double([0, 1]), double([2, 3]), family([])])  // an empty room

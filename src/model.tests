@@ -89,6 +89,50 @@ pub fn best_booking(inn: Hotel, trip: Stay, rooms: List<Booked> = []) -> (Int, I
   choices.filter_map(choice => best_booking(inn, trip, choice)).min()
 }
 
+// ## Large parties
+// There are too many divisions to try. So this keeps the best booking for the first so many adults
+// and children, and tries each way to put the next ones in one more room.
+
+data Partial { price: Int, rooms: List<Booked> }
+
+pub fn best_large_booking(inn: Hotel, trip: Stay) -> (Int, Int)? {
+  everyone: List<Size> = List.filled_by(trip.ages.size, guest => guest)
+  adults = everyone.filter(guest => trip.ages[guest] >= 18)
+  children = everyone.filter(guest => trip.ages[guest] < 18)
+  no_rooms = try price_of(inn, trip, [])
+
+  var best = Map.of_pairs([((0, 0), Partial { price: 0, rooms: [] })])
+  for kind, room in inn.rooms {
+    for count in 1..=adults.size {
+      // What this room adds with each number of adults. Children add the same to any booking.
+      prices = List.filled_by(min(room.sleeps, adults.size) + 1, size => {
+        booked = Booked { kind, guests: adults[..size] }
+        if amounts(inn, trip, booked, count) is none { return none }
+        price_of(inn, trip, [booked]).map(price => price - no_rooms)
+      })
+
+      for (a, c), partial in copy best {
+        for more_adults in 1..min(prices.size, adults.size - a + 1) {
+          price = partial.price + (prices[more_adults] else continue)
+          for more_children in 0..=min(room.sleeps - more_adults, children.size - c) {
+            housed = (a + more_adults, c + more_children)
+            if best.get(housed) is some(known)
+                and (known.price, known.rooms.size) <= (price, partial.rooms.size + 1) {
+              continue
+            }
+
+            guests = adults[a..housed.0] + children[c..housed.1]
+            best[housed] = Partial { price, rooms: partial.rooms + [Booked { kind, guests }] }
+          }
+        }
+      }
+    }
+  }
+
+  rooms = (try best.get((adults.size, children.size))).rooms
+  (price_of(inn, trip, rooms) else panic("the model's own booking isn't sold"), rooms.size)
+}
+
 // ## Random hotels and stays
 // Prices are small, so that ties are common, and restrictions are rare enough to leave most hotels
 // with something to sell.
@@ -147,5 +191,38 @@ pub fn random_hotel(edit rng: Rng, id: Name) -> Hotel {
 pub fn random_stay(edit rng: Rng) -> Stay {
   var ages: List<Age> = List.filled_by(rng.below(5), _ => Age(rng.below(30)))
   ages.insert(rng.below(ages.size + 1), 18)
+  march(1 + rng.below(7), NightCount(1 + rng.below(6)), ages)
+}
+
+// Up to eight types of room, with up to twelve beds, and sometimes one for a whole party.
+pub fn random_large_hotel(edit rng: Rng, id: Name) -> Hotel {
+  var inn = random_hotel(edit rng, id)
+  inn.rooms = List.filled_by(1 + rng.below(8), i => {
+    room = random_room(edit rng, "r{i}")
+    sleeps = Beds(1 + rng.below(if rng.below(20) == 0 { 50 } else { 12 }))
+    stock = 1 + rng.below(6)
+    RoomType {
+      ..room,
+      sleeps,
+      max_adults: Beds(1 + rng.below(sleeps)),
+      included_adults: Beds(1 + rng.below(sleeps)),
+      rates: room.rates.map(rate => Rate {
+        ..rate,
+        price: Cents(rate.price + 5 * sleeps),
+        available: Size(rate.available * stock),
+      }),
+    }
+  })
+
+  inn
+}
+
+// Six to fifty guests, from all adults to all but one children. One party in four has fifty.
+pub fn random_large_stay(edit rng: Rng) -> Stay {
+  size = if rng.below(4) == 0 { 50 } else { 6 + rng.below(44) }
+  adults = 1 + rng.below(size)
+  var ages: List<Age> =
+    List.filled_by(size, i => Age(if i < adults { 18 + rng.below(60) } else { rng.below(18) }))
+  rng.shuffle(edit ages)
   march(1 + rng.below(7), NightCount(1 + rng.below(6)), ages)
 }

@@ -52,6 +52,11 @@ fn compare_with_model(seed: u64) -> Size {
   inn = model.random_hotel(edit rng, "inn")
   trip = model.random_stay(edit rng)
   best = model.best_booking(inn, trip)
+  expect model.best_large_booking(inn, trip) == best
+  compare_with(best, inn, trip)
+}
+
+fn compare_with(best: (Int, Int)?, inn: Hotel, trip: Stay) -> Size {
   offer = cheapest(Tariff(inn, trip)) else {
     expect best is none
     return 0
@@ -83,4 +88,24 @@ test "the random hotels give no offer, one room and several, each often" {
   expect room_counts.count(rooms => rooms == 0) >= 50
   expect room_counts.count(rooms => rooms == 1) >= 50
   expect room_counts.count(rooms => rooms >= 2) >= 50
+}
+
+fn compare_with_large_model(seed: u64) -> Size {
+  var rng = random.new(seed)
+  inn = model.random_large_hotel(edit rng, "inn")
+  trip = model.random_large_stay(edit rng)
+  compare_with(model.best_large_booking(inn, trip), inn, trip)
+}
+
+test "a large party's offer is the best, or else the hotel can't take it" (seed: u64) {
+  set_time_limit(120s)
+  _ = compare_with_large_model(seed)
+}
+
+test "the large parties get no offer, a few rooms and many, each often" {
+  set_time_limit(120s)
+  room_counts = List.filled_by(100, seed => compare_with_large_model(u64(seed)))
+  expect room_counts.count(rooms => rooms == 0) >= 10
+  expect room_counts.count(rooms => 1 <= rooms <= 5) >= 10
+  expect room_counts.count(rooms => rooms > 5) >= 10
 }
