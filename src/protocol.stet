@@ -43,6 +43,16 @@ pub fn parse(line: [u8]) -> Request? {
 }
 
 fn search_request(fields: SearchFields) -> Request {
+  // What's searched for is what was asked for.
+  claim if result is :search(query) {
+    query.id == fields.id
+      and query.city == fields.city
+      and query.top == fields.top
+      and query.stay.check_in == fields.check_in
+      and query.stay.nights.size == fields.nights
+      and query.stay.ages == fields.guests
+  }
+
   SearchFields { id, city, check_in, nights, guests, top } = fields
   wanted = Stay(check_in, nights, guests) catch e { return :invalid(id, explain(e)) }
   :search(Query { id, city, stay: wanted, top })

@@ -9,12 +9,14 @@ import random
 import socket
 import subprocess
 import time
+from collections import Counter
 from concurrent.futures import ThreadPoolExecutor
 from datetime import date, timedelta
 
 PORT = int(os.environ["PORT"])
 HOTELS = 500
 LARGEST_PARTY = [40] * 25 + [9] * 25
+FILE = {}  # the hotels that the server was given, by id
 
 
 def day(number):
@@ -67,13 +69,16 @@ class Client:
             self.socket.shutdown(socket.SHUT_WR)
         still_open = {each["id"]: each for each in searches}
         prices = {name: [] for name in still_open}
-        settled = {}
+        settled, offered = {}, set()
         while still_open:
             reply = json.loads(self.lines.readline())
             name = reply["id"]
             asked = still_open[name]
             if reply["type"] == "offer":
                 check_offer(reply["offer"], asked)
+                check_against_file(reply["offer"], asked)
+                assert (name, reply["offer"]["hotel"]) not in offered
+                offered.add((name, reply["offer"]["hotel"]))
                 prices[name].append(reply["offer"]["price"])
             elif reply["type"] == "settled":
                 assert name not in settled
@@ -97,6 +102,31 @@ def check_offer(offer, asked):
         assert [night["date"] for night in room["nights"]] == nights
     amounts = [night["amount"] for room in rooms for night in room["nights"]]
     assert sum(amounts) + sum(fee["amount"] for fee in offer["fees"]) == offer["price"]
+
+
+def check_against_file(offer, asked):
+    """The proofs begin after the file is read and end before a reply is written. This spans both."""
+    hotel, ages, nights = FILE[offer["hotel"]], asked["guests"], asked["nights"]
+    start = (date.fromisoformat(asked["check_in"]) - date.fromisoformat(day(0))).days
+    [child], [deal], [tax, cleaning] = hotel["child_charges"], hotel["free_nights"], hotel["fees"]
+    counts = Counter(room["room"] for room in offer["rooms"])
+    assert hotel["city"] == asked["city"]
+    for room in offer["rooms"]:
+        [kind] = [each for each in hotel["rooms"] if each["id"] == room["room"]]
+        adults = sum(ages[guest] >= 18 for guest in room["guests"])
+        children = sum(child["from_age"] <= ages[guest] < 18 for guest in room["guests"])
+        supplement = max(adults - 2, 0) * kind["extra_adult"] + children * child["price"]
+        assert len(room["guests"]) <= kind["sleeps"]
+        for i, night in enumerate(room["nights"]):
+            rate = kind["rates"][(start + i) // 7]
+            is_free = (i + 1) % deal["nth"] == 0 and night["date"] <= deal["last"]
+            assert counts[room["room"]] <= rate["available"] and nights >= rate["min_stay"]
+            assert night["free"] == is_free
+            assert night["amount"] == (0 if is_free else rate["price"] + supplement)
+    assert offer["fees"] == [
+        {"name": "tax", "amount": tax["amount"] * sum(age >= 18 for age in ages) * nights},
+        {"name": "cleaning", "amount": cleaning["amount"] * len(offer["rooms"])},
+    ]
 
 
 def many_clients_at_once():
@@ -137,6 +167,7 @@ def the_largest_party_for_the_longest_stay():
 def main():
     rng = random.Random(0)
     hotels = [make_hotel(rng, f"h{i}", "Lisbon" if i < HOTELS else "Faro") for i in range(HOTELS + 5)]
+    FILE.update((hotel["id"], hotel) for hotel in hotels)
     with open("hotels.json", "w") as file:
         json.dump({"hotels": hotels}, file)
 
