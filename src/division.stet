@@ -122,7 +122,6 @@ fn check(tariff: Tariff, rooms: [Placement]) -> Bool {
   prove if is_sound(tariff, rooms) { placed == range_list(0, tariff.stay.ages.size) } by {
     spec everyone = range_list(0, tariff.stay.ages.size)
     prove is_permutation(placed, everyone)
-    permutation_sorted(placed, everyone, (a, b) => a < b)
   }
 
   if placed.size != tariff.stay.ages.size { return false }

@@ -23,7 +23,6 @@ type Table { adults: Size, children: Size, costs: List<Cost?> }
 fn Table.new(adults: Size, children: Size) -> Table {
   claim result.adults == adults and result.children == children and has_no_rooms(result)
 
-  proof cells_are_apart(adults, children)
   var costs = List<Cost?>.filled((adults + 1) * (children + 1), none)
   costs[0] = Cost { price: 0, rooms: 0 }
   Table { adults, children, costs }
@@ -121,9 +120,8 @@ pub fn cheapest_rooms(tariff: Tariff) -> List<PlannedRoom>? {
   fees_per_room = tariff.fee_total(1) - tariff.fee_total(0)
 
   var costs = Table(adults, children), steps = List<Step>()
-  proof start_with_no_rooms(tariff, costs)
   for index, vacancy in tariff.vacancies {
-    invariant costs.adults == adults and costs.children == children
+    // No plan of the types so far is cheaper than its cell, and the steps lead to each cell's cost.
     invariant beats_all(tariff, costs, index, 0) and is_traceable(tariff, costs, steps)
     invariant are_left(tariff, steps) and every each in steps { each.vacancy < index }
 
@@ -138,9 +136,7 @@ pub fn cheapest_rooms(tariff: Tariff) -> List<PlannedRoom>? {
 
     most = min(vacancy.available, adults)
     for used in 0..most {
-      invariant costs.adults == adults and costs.children == children
       invariant beats_all(tariff, costs, index, used) and is_traceable(tariff, costs, steps)
-      invariant are_left(tariff, steps) and every each in steps { each.vacancy <= index }
       invariant steps.count(each => each.vacancy == index) == used
 
       spec before = costs

@@ -57,8 +57,6 @@ pub spec fn type_named(hotel: Hotel, id: Name) -> RoomType? {
 
 pub proof fn ids_name_one_type(hotel: Hotel) {
   claim every kind in hotel.rooms { type_named(hotel, kind.id) == kind }
-
-  prove hotel.rooms.map(room => room.id).all_distinct(id => id)
 }
 
 pub proof fn a_booking_needs_a_room(hotel: Hotel, stay: Stay) {

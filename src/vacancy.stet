@@ -155,9 +155,4 @@ proof fn next_rate_is_the_only_one(room: RoomType, at: Int, day: Date) {
 pub proof fn none_without_room(vacancies: [Vacancy], hotel: Hotel, stay: Stay) {
   require are_all_of(vacancies, hotel, stay)
   claim (vacancies.size > 0) == terms.has_room(hotel, stay)
-
-  if vacancies.size > 0 {
-    prove terms.sells(vacancies[0].room, stay, 1)
-    prove hotel.rooms.has(vacancies[0].room)
-  }
 }

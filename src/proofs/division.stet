@@ -34,24 +34,8 @@ pub proof fn every_booking_is_a_division(tariff: Tariff) {
     }
   } by {
     spec rooms = placements_of(tariff, booking)
-    accepted_rooms_are_vacant(tariff, booking)
     accepted_rooms_are_sound(tariff, rooms, booking)
     prices_agree(tariff, rooms, booking)
-  }
-}
-
-proof fn accepted_rooms_are_vacant(tariff: Tariff, booking: [Booked]) {
-  require terms.accepts(tariff.hotel, tariff.stay, booking)
-  claim is_booked_as(tariff, placements_of(tariff, booking), booking)
-
-  prove every each in booking {
-    any vacancy in tariff.vacancies { vacancy.room.id == each.room }
-  } by {
-    prove terms.accepts_room(tariff.hotel, tariff.stay, booking, each)
-    prove booking.count(other => other.room == each.room) >= 1
-    if terms.type_named(tariff.hotel, each.room) is some(kind) {
-      prove terms.sells(kind, tariff.stay, 1)
-    }
   }
 }
 
@@ -60,12 +44,6 @@ proof fn guests_are_in_the_party(rooms: [Placement], party_size: Int) {
   claim every room in rooms {
     every guest in room.guests { guest < party_size }
   }
-
-  permutation_all(
-    rooms.flat_map(room => room.guests),
-    range_list(0, party_size),
-    guest => guest < party_size,
-  )
 }
 
 proof fn accepted_rooms_are_sound(tariff: Tariff, rooms: [Placement], booking: [Booked]) {
@@ -74,13 +52,6 @@ proof fn accepted_rooms_are_sound(tariff: Tariff, rooms: [Placement], booking: [
 
   flat_map_same(rooms, room => room.guests, booking, each => each.guests)
   guests_are_in_the_party(rooms, tariff.stay.ages.size)
-  prove every i in 0..rooms.size { is_allowed(tariff, rooms, rooms[i]) } by {
-    counts_agree(tariff, rooms, booking, rooms[i].vacancy)
-    prove terms.accepts_room(tariff.hotel, tariff.stay, booking, booking[i])
-    prove tariff.vacancies[rooms[i].vacancy].is_right_for(tariff.stay)
-    prove rooms.count(other => other.vacancy == rooms[i].vacancy)
-      <= tariff.vacancies[rooms[i].vacancy].available
-  }
 }
 
 pub proof fn prices_agree(tariff: Tariff, rooms: [Placement], booking: [Booked]) {
@@ -92,9 +63,6 @@ pub proof fn prices_agree(tariff: Tariff, rooms: [Placement], booking: [Booked])
   } by {
     add_up_nights(tariff, tariff.vacancies[rooms[i].vacancy], booking[i], tariff.stay.nights.size)
   }
-
-  prove rooms.sum(room => room_price(tariff, room))
-    == booking.sum(each => terms.room_price(tariff.hotel, tariff.stay, each))
 }
 
 pub proof fn amount_of_night(tariff: Tariff, vacancy: Vacancy, booked: Booked, night: Int) {
@@ -107,8 +75,6 @@ pub proof fn amount_of_night(tariff: Tariff, vacancy: Vacancy, booked: Booked, n
     } else {
       vacancy.prices[night] + supplement(tariff, vacancy, booked.guests)
     }
-
-  prove terms.rate_on(vacancy.room, tariff.stay.nights[night])?.price == vacancy.prices[night]
 }
 
 proof fn add_up_nights(tariff: Tariff, vacancy: Vacancy, booked: Booked, count: Int) {
@@ -122,10 +88,7 @@ proof fn add_up_nights(tariff: Tariff, vacancy: Vacancy, booked: Booked, count: 
         tariff, vacancy, booked.guests,
       )
 
-  if count > 0 {
-    add_up_nights(tariff, vacancy, booked, count - 1)
-    amount_of_night(tariff, vacancy, booked, count - 1)
-  }
+  if count > 0 { add_up_nights(tariff, vacancy, booked, count - 1) }
 }
 
 // No two vacancies have one id, so it makes no difference whether rooms are counted by id.
@@ -186,9 +149,6 @@ proof fn add_up(tariff: Tariff, plan: [PlannedRoom], rooms: [Placement]) {
     prove room_price(tariff, rooms[last]) + tariff.exact_fees(1) - tariff.exact_fees(0)
       == planner.room_cost(tariff, plan[last].vacancy, plan[last].adults)
         + tariff.paid_nights() * child_charges(tariff, rooms[last].guests)
-    prove child_charges(tariff, guests)
-      == child_charges(tariff, rooms[..last].flat_map(room => room.guests))
-        + child_charges(tariff, rooms[last].guests)
   }
 }
 
@@ -206,26 +166,9 @@ proof fn price_follows_the_plan(tariff: Tariff, plan: [PlannedRoom], rooms: [Pla
   claim price_of(tariff, rooms) == planner.cost_of(tariff, plan) + common_price(tariff)
 
   add_up(tariff, plan, rooms)
-  spec guests = rooms.flat_map(room => room.guests)
-  spec everyone = range_list(0, tariff.stay.ages.size)
-  permutation_sum(guests, everyone, guest => terms.child_charge(tariff.hotel, tariff.stay, guest))
-  permutation_filter(
-    guests,
-    everyone,
-    guest => tariff.stay.ages.get(guest) is some(age) and age >= 18,
-  )
-  adults_by_position(tariff.stay, tariff.stay.ages.size)
-  prove plan.sum(room => room.adults) == tariff.stay.adult_count()
-  prove every i in 0..plan.size { planner.fits(tariff, plan[i]) } by {
-    prove is_allowed(tariff, rooms, rooms[i])
-  }
 
   prove every at, vacancy in tariff.vacancies {
     rooms.count(room => room.vacancy == at) <= vacancy.available
-  } by {
-    if rooms.first_where(room => room.vacancy == at) is some(room) {
-      prove is_allowed(tariff, rooms, room)
-    }
   }
 }
 
@@ -259,14 +202,6 @@ proof fn a_plan_gives_sound_rooms(tariff: Tariff, plan: [PlannedRoom], rooms: [P
 
   claim is_sound(tariff, rooms)
 
-  prove every i in 0..rooms.size { planner.fits(tariff, plan[i]) }
-  add_up(tariff, plan, rooms)
   guests_are_in_the_party(rooms, party_size)
-  prove every i in 0..rooms.size { is_allowed(tariff, rooms, rooms[i]) } by {
-    prove planner.fits(tariff, plan[i])
-    prove rooms.count(other => other.vacancy == rooms[i].vacancy)
-      == plan.count(room => room.vacancy == plan[i].vacancy)
-    prove plan.count(room => room.vacancy == plan[i].vacancy)
-      <= tariff.vacancies[plan[i].vacancy].available
-  }
+  prove every i in 0..rooms.size { is_allowed(tariff, rooms, rooms[i]) }
 }

@@ -108,7 +108,5 @@ proof fn no_booking_is_cheaper(tariff: Tariff, amount: Int) {
     } by {
       extra_adults_only_add(tariff, room)
     }
-
-    sum_le(rooms, room => least_room_price(tariff, room), room => division.room_price(tariff, room))
   }
 }

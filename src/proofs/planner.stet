@@ -170,18 +170,6 @@ spec fn beats_all(tariff: Tariff, costs: Table, index: Int, used: Int) -> Bool {
   }
 }
 
-proof fn start_with_no_rooms(tariff: Tariff, costs: Table) {
-  require has_no_rooms(costs)
-  claim beats_all(tariff, costs, 0, 0) and is_traceable(tariff, costs, [])
-
-  prove every plan: List<PlannedRoom> {
-    if is_within(tariff, plan, 0, 0) { plan.size == 0 }
-  } by {
-    count_range(plan, room => room.vacancy == 0)
-    if plan.size > 0 { prove plan[0].vacancy == 0 }
-  }
-}
-
 proof fn one_more_room(
   tariff: Tariff,
   before: Table,
@@ -225,9 +213,6 @@ proof fn one_more_room(
           rest.size,
         )
         prove beats(tariff, after, plan, children)
-      } else {
-        prove is_within(tariff, plan, index, used)
-        prove beats(tariff, before, plan, children)
       }
     }
   }
@@ -280,9 +265,7 @@ proof fn on_to_the_next_type(tariff: Tariff, costs: Table, index: Int) {
       is_within(tariff, plan, index, most)
     }
   } by {
-    count_range(plan, room => room.vacancy == index + 1)
     prove every room in plan { room.adults >= 1 }
-    prove plan.size <= plan.sum(room => room.adults)
   }
 }
 
@@ -294,13 +277,6 @@ proof fn the_last_cell_is_best(tariff: Tariff, costs: Table) {
     if suits(tariff, rival) {
       is_at_most(costs.at(costs.adults, costs.children), cost_of(tariff, rival), rival.size)
     }
-  }
-
-  prove every rival: List<PlannedRoom> {
-    if suits(tariff, rival) { beats(tariff, costs, rival, costs.children) }
-  } by {
-    prove every room in rival { room.vacancy < tariff.vacancies.size }
-    prove is_within(tariff, rival, tariff.vacancies.size, 0)
   }
 }
 
@@ -363,24 +339,4 @@ proof fn one_more_step(
   require has_added(tariff, before, after, step.adults_by_cell, prices, step.vacancy)
   require is_traceable(tariff, before, steps)
   claim is_traceable(tariff, after, steps + [step])
-
-  prove every a in 0..after.adults + 1 {
-    every c in 0..after.children + 1 {
-      if after.at(a, c) is some(cost) {
-        leads_to(tariff, after.children, steps + [step], a, c, cost.price, cost.rooms)
-      }
-    }
-  } by {
-    prove is_best(
-      before,
-      after.at(a, c),
-      step.adults_by_cell.get(cell_of(before.children, a, c)) else 0,
-      sleeps_of(tariff, step.vacancy),
-      prices,
-      a,
-      c,
-      min(prices.size, a),
-    )
-    prove (steps + [step])[..steps.size] == steps
-  }
 }

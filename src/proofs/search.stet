@@ -13,12 +13,6 @@ proof fn takers_have_rooms(hotels: [Hotel], stay: Stay) {
 proof fn beaten_stays_beaten(hotel: Hotel, stay: Stay, ranking: Ranking) {
   require has_answered(hotel, stay, ranking.added)
   claim cant_beat(hotel, stay, ranking.top, ranking.wanted)
-
-  if ranking.added.first_where(
-    entry => entry.hotel == hotel.id and terms.costs_at_least(hotel, stay, entry.price)
-  ) is some(entry) {
-    prove (ranking.top + ranking.beaten).has(entry)
-  }
 }
 
 proof fn no_hotel_beats_the_top(search: Search) {
@@ -35,12 +29,7 @@ proof fn no_hotel_beats_the_top(search: Search) {
     cant_beat(hotel, search.stay, ranking.top, ranking.wanted)
   } by {
     if search.candidates.find_where(each => each.hotel == at) is some(i) {
-      if i < search.finished {
-        beaten_stays_beaten(hotel, search.stay, ranking)
-      } else {
-        prove every entry in ranking.top { entry.price <= search.candidates[i].floor }
-        prove terms.costs_at_least(hotel, search.stay, search.candidates[i].floor)
-      }
+      if i < search.finished { beaten_stays_beaten(hotel, search.stay, ranking) }
     }
   }
 }
