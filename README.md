@@ -52,13 +52,31 @@ A search first finds each hotel's *floor*, a price that it can't go below, witho
 With 500 hotels of six room types, a typical search was settled in 2 to 6 ms and done in 6 to 12 ms, depending on whether rates change weekly or nightly. Fifty guests for a year took under half a second. A connection is served by one core, so open several to use more.
 
 ## What's proved
-These are about the offers and notices that a search produces.
-- An offer's nightly amounts and fees add up to its price.
-- Each of its rooms lists each night of the stay exactly once.
-- No offer is below its hotel's floor. This relies on the check below.
-- The notice lists the cheapest offers so far, in order, and no offer after it is cheaper than any of those. If it lists fewer than were asked for, no offer follows. A search gives at most one notice, and isn't done without one.
-- A type of room is found to be free only if each night has a rate with rooms left, and its minimum stay, arrival and departure rules allow the stay.
+src/terms.stet says which bookings a hotel would take and what each costs, following "The file of hotels" above. It calls none of the pricing code, and the claims about offers are measured against it, for any hotels and any party.
 
-**Checked on every offer,** before it's made: each guest is in exactly one room, each room has an adult, none is overfull, and no more are used than were found to be left. It's proved that no offer skips this check. If it ever failed, the connection would be dropped.
+**An offer**
+- Each guest is in exactly one room. Each room has an adult, and lists each night of the stay exactly once.
+- The hotel that it names would sell the rooms that it names. None is overfull, no more are used than are left on any night, and the minimum stay, arrival and departure rules allow the stay.
+- Each nightly amount and each fee is exactly what the hotel's terms give, and they add up to the price.
+- No booking that the hotel would take is cheaper, or is the same price in fewer rooms.
 
-**Only tested:** that the nightly amounts and fees are the right ones, that the division is the cheapest, and that every hotel that can take the party makes an offer. Those are compared with a model that tries every division, for up to five guests. Also only tested are the reading of requests and of the file, and all that happens on a connection: sending each reply under the right id, taking turns, canceling and shutting down.
+**A search**
+- It covers all of the file's hotels in its city, and no others. No hotel is priced twice, and by `done` every hotel that can take the party has made its offer.
+- No booking is below its hotel's floor.
+- The notice lists the cheapest offers so far, in order. No hotel that it leaves out has a booking that's cheaper than any of those, and no offer after it is. If it lists fewer than were asked for, no other hotel can take the party.
+- A search gives at most one notice, and isn't done without one.
+
+**The searches on a connection**
+- A valid search is taken unless its id is open or 10,000 are. At most 128 run at a time. They start in the order that they came, with the city, stay and `top` that were asked for.
+- A request or a turn changes only the search that it's about. In its turn, a search says what it would say alone, under its own id.
+- After `done` or `canceled`, an id gets no offer, notice or last message until it's used for a new search.
+
+**Where the proofs stop.** They begin with the hotels and the request once those are decoded, and end with a reply before it's encoded. They're about calls that return, so they don't rule out a panic, such as an overflow, which would drop the connection. They don't say how soon a search gets its turn, or that a floor is high enough for an early notice.
+
+**Checked on every offer** as well, though it's proved to pass: each guest is in exactly one room, each room has an adult, none is overfull, and no more are used than are left.
+
+**Only tested**
+- Reading the file and requests, refusing invalid ones, and writing replies. test/run.py compares the built server's offers with the file that it read.
+- All that touches the socket (src/talk.stet): passing requests and replies on in order, slow clients, closing and shutting down. The `full` notice has no test.
+- That the notice comes early, and that short searches end first.
+- That pricing doesn't panic. Offers are compared with a model that tries every division, for up to five guests, and with a second model for up to fifty.
