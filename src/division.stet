@@ -59,12 +59,17 @@ fn place_guests(stay: Stay, plan: [PlannedRoom]) -> List<Placement> {
     invariant every guest in children_left { stay.ages.get(guest) is some(age) and age < 18 }
 
     guests = adults_left[..room.adults] + children_left[..room.children]
-    prove terms.adults_among(stay, guests) == room.adults
+    proof count_the_adults(stay, adults_left[..room.adults], children_left[..room.children])
+    proof nobody_is_lost(rooms.flat_map(each => each.guests), adults_left, children_left, room)
     rooms.push(Placement { vacancy: room.vacancy, guests })
     adults_left = adults_left[room.adults..]
     children_left = children_left[room.children..]
   }
 
+  // Everyone has been placed.
+  prove adults_left.size == 0 and children_left.size == 0
+  prove rooms.flat_map(each => each.guests) + adults_left + children_left
+    == rooms.flat_map(each => each.guests)
   rooms
 }
 

@@ -152,6 +152,22 @@ proof fn add_up(tariff: Tariff, plan: [PlannedRoom], rooms: [Placement]) {
   }
 }
 
+proof fn count_the_adults(stay: Stay, adults: [Size], children: [Size]) {
+  require every guest in adults { stay.ages.get(guest) is some(age) and age >= 18 }
+  require every guest in children { stay.ages.get(guest) is some(age) and age < 18 }
+  claim terms.adults_among(stay, adults + children) == adults.size
+}
+
+proof fn nobody_is_lost(placed: [Size], adults: [Size], children: [Size], room: PlannedRoom) {
+  require room.adults <= adults.size, room.children <= children.size
+
+  spec guests = adults[..room.adults] + children[..room.children]
+  claim is_permutation(
+    placed + guests + adults[room.adults..] + children[room.children..],
+    placed + adults + children,
+  )
+}
+
 proof fn adults_by_position(stay: Stay, count: Int) {
   require 0 <= count <= stay.ages.size
   claim range_list(0, count).count(guest => stay.ages.get(guest) is some(age) and age >= 18)
