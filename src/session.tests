@@ -59,6 +59,20 @@ test "a cancel ends only its own search, whether that's running or waiting" {
   expect session.say(:cancel(each("a", "b", "unknown"))) == ""
 }
 
+test "searches that keep coming and being canceled don't hold up an older one" {
+  hotels = portugal()
+  var session = Session(hotels), said = List<Text>()
+  _ = session.say(ask("old"))
+  for _ in 0..20 {
+    _ = session.say(ask("new"))
+    said.append(session.run(1))
+    _ = session.say(:cancel("new"))
+  }
+
+  expect said.filter(each => each.starts_with("old")).join(" ")
+    == "old:100 old:settled old:200 old:300 old:done"
+}
+
 test "an id can't be used again until its search has ended" {
   hotels = portugal()
   var session = Session(hotels)

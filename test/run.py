@@ -154,6 +154,19 @@ def canceling_saves_most_of_the_work():
     assert offers < 200 * HOTELS * 0.8
 
 
+def new_searches_dont_hold_up_an_old_one():
+    """Beside one search there are always eight others, each replaced at its first offer."""
+    client, others, replaced = Client(), 8, set()
+    client.send(search("old", [40, 38], 3), *[search(f"s{i}", [40, 38], 7) for i in range(others)])
+    while (reply := json.loads(client.lines.readline())) != {"type": "done", "id": "old"}:
+        name = reply["id"]
+        if reply["type"] == "offer" and name != "old" and name not in replaced:
+            client.send({"type": "cancel", "id": name}, search(f"s{others + len(replaced)}", [40, 38], 7))
+            replaced.add(name)
+            # The old search needs a turn for each hotel, its notice and its end.
+            assert len(replaced) <= others * (HOTELS + 2)
+
+
 def the_most_open_searches():
     searches = [search(f"{i:0200}", [40], 1, city="Faro") for i in range(10_000)]
     assert all(len(each) == 5 for each in Client().run(searches).values())
@@ -179,6 +192,7 @@ def main():
             many_clients_at_once,
             a_client_that_closes_its_side_gets_every_reply,
             canceling_saves_most_of_the_work,
+            new_searches_dont_hold_up_an_old_one,
             the_most_open_searches,
             the_largest_party_for_the_longest_stay,
         ]:
