@@ -110,6 +110,12 @@ fn Session.cancel(edit self, id: SearchId) -> Reply? {
 // Gives the next search its turn, and returns what it has to say, if anything. A search that starts
 // has its first turn at once.
 pub fn Session.step(edit self) -> Reply? {
+  // **No running search is passed over.** Each step moves it up a place until it has its turn, and
+  // no request moves it back. So it waits for fewer than 128 steps, whatever else is sent.
+  claim every at in 1..old @running.size {
+    @running.items().get(at - 1)?.id == (old @running).items()[at].id
+  }
+
   // **Only an open search speaks,** under its own id, and its `done` closes it.
   claim if (old self).next_up() is some(id) {
     (old @open).has(id)
