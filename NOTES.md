@@ -25,6 +25,6 @@
 - The server doesn't look at today's date, so it prices a stay in the past if the file has rates for it.
 - A quote holds no room, so two searches can be offered the same last one.
 - An age is 0 to 130, an amount in the file is at most 10,000,000,000, and a name is 1 to 200 bytes.
-- On a connection, 128 searches run at a time, and the rest start in the order that they came. One that can start has its first turn ahead of those that are running.
+- On a connection, 128 searches run at a time, and the rest start in the order that they came. They take turns, a hotel at a time, and one that starts joins at the back.
 - A client that closes its sending side still gets the replies to its open searches.
 - After SIGTERM, open searches have about 3 s to finish. A connection that still has one is then reset.

@@ -68,10 +68,11 @@ src/terms.stet says which bookings a hotel would take and what each costs, follo
 
 **The searches on a connection**
 - A valid search is taken unless its id is open or 10,000 are. At most 128 run at a time. They start in the order that they came, with the city, stay and `top` that were asked for.
-- A request or a turn changes only the search that it's about. In its turn, a search says what it would say alone, under its own id.
+- No running search is passed over: at most 127 others have a turn before its next one, whatever else is sent.
+- A request, a start or a turn changes only the search that it's about. In its turn, a search says what it would say alone, under its own id.
 - After `done` or `canceled`, an id gets no offer, notice or last message until it's used for a new search.
 
-**Where the proofs stop.** They begin with the hotels and the request once those are decoded, and end with a reply before it's encoded. They're about calls that return, so they don't rule out a panic, such as an overflow, which would drop the connection. They don't say how soon a search gets its turn, or that a floor is high enough for an early notice.
+**Where the proofs stop.** They begin with the hotels and the request once those are decoded, and end with a reply before it's encoded. They're about calls that return, so they don't rule out a panic, such as an overflow, which would drop the connection. They don't say how long a turn takes, or that a floor is high enough for an early notice.
 
 **Checked on every offer** as well, though it's proved to pass: each guest is in exactly one room, each room has an adult, none is overfull, and no more are used than are left.
 

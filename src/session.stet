@@ -107,8 +107,8 @@ fn Session.cancel(edit self, id: SearchId) -> Reply? {
   :canceled(Ending { id })
 }
 
-// Gives the next search its turn, and returns what it has to say, if anything. A search that starts
-// has its first turn at once.
+// Starts the first waiting search if there's room, behind those that are running. Then it gives the
+// first of those its turn, and returns what that has to say, if anything.
 pub fn Session.step(edit self) -> Reply? {
   // **No running search is passed over.** Each step moves it up a place until it has its turn, and
   // no request moves it back. So it waits for fewer than 128 steps, whatever else is sent.
@@ -116,24 +116,37 @@ pub fn Session.step(edit self) -> Reply? {
     @running.items().get(at - 1)?.id == (old @running).items()[at].id
   }
 
-  // **Only an open search speaks,** under its own id, and its `done` closes it.
-  claim if (old self).next_up() is some(id) {
-    (old @open).has(id)
-      and @differs_only_in(old self, id)
-      and (if result is some(reply) { is_about(reply, id) })
-      and @open.has(id) == (result is not some(:done(_)))
+  // **Searches start in the order that they came,** as soon as there's room.
+  claim identical(@hotels, old @hotels)
+  claim identical(@waiting.items(), (old @waiting).items()[(old self).starting().size..])
+
+  // **Only an open search speaks,** under its own id, and its `done` closes it and no other.
+  claim if (old self).lineup().first() is some(turn) {
+    (old @open).has(turn.id)
+      and @has_same_ids_but(old self, turn.id)
+      and (if result is some(reply) { is_about(reply, turn.id) })
+      and @open.has(turn.id) == (result is not some(:done(_)))
   } else {
     old @open.size == 0 and result is none and @open.size == 0
   }
 
-  // **It says what that search would say alone,** and the search then goes to the back.
-  claim if (old self).search_up_next() is some(search) {
-    (after, event) = take_turn(search)
+  // **It says what it would say alone,** and then goes to the back. The others don't change.
+  claim if (old self).lineup().first() is some(turn) {
+    (after, event) = take_turn(turn.search)
+    others = (old self).lineup()[1..]
     tells(result, event)
-      and (event is :done or identical(@running.items().last()?.search, some(after)))
+      and if event is :done {
+        identical(@running.items(), others)
+      } else {
+        identical(@running.items(), others + [Running { id: turn.id, search: after }])
+      }
   }
 
-  var turn = try (start_next(edit @waiting, @running.size, @hotels) else @running.pop_front())
+  if @running.size < max_running and @waiting.pop_front() is some(Query { id, city, stay, top }) {
+    @running.push_back(Running { id, search: Search(@hotels.hotels_in(city), stay, top) })
+  }
+
+  var turn = try @running.pop_front()
   id = turn.id
   reply: Reply? = match take turn.search.next() {
     :offer(offer) => :offer(OfferReply { id, offer })
@@ -149,21 +162,13 @@ pub fn Session.step(edit self) -> Reply? {
   reply
 }
 
-fn start_next(edit waiting: Deque<Query>, running_count: Size, hotels: Catalog) -> Running? {
-  from hotels
-
-  if running_count >= max_running { return none }
-  Query { id, city, stay, top } = try waiting.pop_front()
-  Running { id, search: Search(hotels.hotels_in(city), stay, top) }
-}
-
 // ## For the claims alone
 
 // **Searches don't disturb each other.** Apart from the one with this id, the same searches are
 // open, each just where it was in its work and in the line.
 spec fn Session.differs_only_in(self, before: Session, id: Str) -> Bool {
   identical(@hotels, before.hotels)
-    and (every other: Text { other == id or @open.has(other) == before.open.has(other) })
+    and @has_same_ids_but(before, id)
     and identical(
       @waiting.items().filter(query => query.id != id),
       before.waiting.items().filter(query => query.id != id),
@@ -174,12 +179,19 @@ spec fn Session.differs_only_in(self, before: Session, id: Str) -> Bool {
     )
 }
 
-// The id of the search whose turn it is.
-spec fn Session.next_up(self) -> Text? {
-  if @running.size < 128 and @waiting.size > 0 {
-    @waiting.items()[0].id
+spec fn Session.has_same_ids_but(self, before: Session, id: Str) -> Bool {
+  every other: Text { other == id or @open.has(other) == before.open.has(other) }
+}
+
+// The searches in the order of their turns, with any that the next step starts.
+spec fn Session.lineup(self) -> [Running] { @running.items() + @starting() }
+
+// The search that the next step starts, if any, which is of the city and stay that were asked for.
+fn Session.starting(self) -> List<Running> {
+  if @running.size < 128 and @waiting.first() is some(query) {
+    [Running { id: query.id, search: Search(@hotels.hotels_in(query.city), query.stay, query.top) }]
   } else {
-    @running.items().first()?.id
+    []
   }
 }
 
@@ -189,15 +201,6 @@ spec fn is_about(reply: Reply, id: Str) -> Bool {
     :settled(notice) => notice.id == id
     :done(ending) => ending.id == id
     :canceled(_) | :refused(_) | :closing(_) => false
-  }
-}
-
-// The search whose turn it is. One that starts now is of the city and the stay that were asked for.
-fn Session.search_up_next(self) -> Search? {
-  if @running.size < 128 and @waiting.first() is some(query) {
-    Search(@hotels.hotels_in(query.city), query.stay, query.top)
-  } else {
-    @running.first()?.search
   }
 }
 

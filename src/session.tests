@@ -44,7 +44,7 @@ test "searches take turns, so a short one ends first" {
   hotels = portugal()
   var session = Session(hotels)
   expect session.say(ask("a")) == "" and session.say(ask("b", "Porto")) == ""
-  expect session.run().join(" ") == "a:100 b:50 a:settled b:settled a:200 b:done a:300 a:done"
+  expect session.run().join(" ") == "a:100 a:settled b:50 a:200 b:settled a:300 b:done a:done"
 }
 
 test "a cancel ends only its own search, whether that's running or waiting" {
@@ -139,10 +139,10 @@ fn Line.is_waiting(self, id: Str) -> Bool { @waiting.any(each => each.id == id) 
 fn Line.has(self, id: Str) -> Bool { @is_waiting(id) or @running.any(each => each.id == id) }
 
 fn Line.step(edit self) -> Text {
-  can_start = @running.size < 128 and not @waiting.is_empty()
-  if not can_start and @running.is_empty() { return "" }
+  if @running.size < 128 and not @waiting.is_empty() { @running.push(@waiting.remove(0)) }
+  if @running.is_empty() { return "" }
 
-  var script = if can_start { @waiting.remove(0) } else { @running.remove(0) }
+  var script = @running.remove(0)
   word = script.words.remove(0)
   if not script.words.is_empty() { @running.push(script) }
   if word.is_empty() { "" } else { "{script.id}:{word}" }
@@ -172,10 +172,10 @@ fn compare_with_line(seed: u64) -> List<Case> {
   hotels = portugal()
   var rng = random.new(seed), session = Session(hotels), line = Line {}
   var used = Set<Text>(), cases = List<Case>()
-  for round in 0..700 {
+  for round in 0..800 {
     // At first it only asks and steps, in turn, to fill the connection.
-    is_filling = round < 280
-    id: SearchId = "s{if is_filling { round / 2 } else { rng.below(180) }}"
+    is_filling = round < 380
+    id: SearchId = "s{if is_filling { round / 2 } else { rng.below(230) }}"
     is_crowded = line.running.size == 128 and not line.waiting.is_empty()
     var case: Case? = none
     match if is_filling { 3 * (round % 2) } else { rng.below(6) } {
