@@ -1,3 +1,5 @@
+import ./hotel { Name }
+
 const good = """
   \{"hotels": [
     \{"id": "alfama", "city": "Lisbon", "rooms": [
@@ -27,6 +29,19 @@ test "hotels are found by city" {
   hotels = Catalog(json.decode_strict<File>(good))
   expect hotels.hotels_in("LISBON").map(each => each.id) == ["alfama", "baixa"]
   expect hotels.hotels_in("Faro").is_empty()
+}
+
+// Whether a search for `asked` finds a hotel whose city the file gives as `listed`.
+fn finds(asked: Str, listed: Name) -> Bool {
+  hotels = Catalog(File { hotels: [Hotel { id: "inn", city: listed, rooms: [] }] })
+  hotels.hotels_in(asked).size == 1
+}
+
+test "Turkish and Greek cities are found in any case" {
+  expect finds(each("istanbul", "ISTANBUL", "İSTANBUL"), "İstanbul")
+  expect finds(each("izmir", "İZMİR"), "İzmir")
+  expect finds(each("DİYARBAKIR", "DIYARBAKIR"), "Diyarbakır")
+  expect finds("ΑΘΗΝΑ", "Αθήνα") and finds("Ρόδος", "ΡΟΔΟΣ")
 }
 
 test "a file that's ambiguous or out of range is refused" {
