@@ -44,6 +44,56 @@ test "Turkish and Greek cities are found in any case" {
   expect finds("ΑΘΗΝΑ", "Αθήνα") and finds("Ρόδος", "ΡΟΔΟΣ")
 }
 
+// Small letters, and the capitals that the language's own writers use for them.
+table Alphabet | small: Str                     | capital: Str {
+  english      | "abcdefghijklmnopqrstuvwxyz"   | "ABCDEFGHIJKLMNOPQRSTUVWXYZ"
+  western      | "aàáâãäåcçeèéêiíîïnñoóôõöøuúü" | "AÀÁÂÃÄÅCÇEÈÉÊIÍÎÏNÑOÓÔÕÖØUÚÜ"
+  eastern      | "aăącčćeėęěiįīlłoősšśșzžźż"    | "AĂĄCČĆEĖĘĚIĮĪLŁOŐSŠŚȘZŽŹŻ"
+  turkish      | "acçeəgğıioösşuü"              | "ACÇEƏGĞIİOÖSŞUÜ"
+  greek        | "αάβεέηήιίϊΐοόσςυύϋΰωώ"        | "ΑΑΒΕΕΗΗΙΙΪΪΟΟΣΣΥΥΫΫΩΩ"
+  cyrillic     | "абвгґеёєиійїя"                | "АБВГҐЕЁЄИІЙЇЯ"
+}
+
+data Letter { at: u8, is_asked_in_capitals: Bool, is_listed_in_capitals: Bool }
+
+test "a city is found whatever the case of each letter" (
+  alphabet: Alphabet,
+  letters: List<Letter>,
+) {
+  small = alphabet.small.char_list()
+  capital = alphabet.capital.char_list()
+  var asked = "", listed = ""
+  for letter in letters.first_items(50) {
+    at = Int(letter.at) % small.size
+    asked.push_char(if letter.is_asked_in_capitals { capital[at] } else { small[at] })
+    listed.push_char(if letter.is_listed_in_capitals { capital[at] } else { small[at] })
+  }
+
+  expect finds("x{asked}", "x{listed}")
+}
+
+test "a city is found after a program has changed its case" {
+  for code in 0..0x20000 {
+    letter = Char.of(u32(code)) else continue
+    if not unicode.is_upper(letter) and not unicode.is_lower(letter) { continue }
+    name: Name = "a{letter}"
+    expect finds(unicode.upper(name), name) and finds(unicode.lower(name), name)
+  }
+}
+
+test "a city isn't taken for one with another letter or accent" {
+  for (asked, listed) in [
+    ("Munster", "Münster"),
+    ("Cordoba", "Córdoba"),
+    ("Kas", "Kaş"),
+    ("Zary", "Żary"),
+    ("Вена", "Вёна"),
+    ("Κέα", "Κως"),
+  ] {
+    expect not finds(asked, listed)
+  }
+}
+
 test "a file that's ambiguous or out of range is refused" {
   expect complaint("baixa", "alfama").contains("two hotels")
   expect complaint("single", "double").contains("two rooms")
