@@ -21,6 +21,7 @@
 - A party keeps the same rooms for the whole stay. Adults and children fill them in the order that they were listed.
 - A child of any age takes a bed.
 - Of two offers at one price, the one that was sent first ranks higher. Hotels with equal floors are priced in the file's order.
+- Spaces around a city's name don't count. Nor does the dot on an i or an accent on a Greek letter, since those change with the case. Other accents do.
 - An unknown city isn't an error. Its search is settled with no results.
 - The server doesn't look at today's date, so it prices a stay in the past if the file has rates for it.
 - A quote holds no room, so two searches can be offered the same last one.

@@ -77,6 +77,7 @@ src/terms.stet says which bookings a hotel would take and what each costs, follo
 **Checked on every offer** as well, though it's proved to pass: each guest is in exactly one room, each room has an adult, none is overfull, and no more are used than are left.
 
 **Only tested**
+- Which spellings of a city count as the same.
 - Reading the file and requests, refusing invalid ones, and writing replies. test/run.py compares the built server's offers with the file that it read.
 - All that touches the socket (src/talk.stet): passing requests and replies on in order, slow clients, closing and shutting down. The `full` notice has no test.
 - That the notice comes early, and that short searches end first.

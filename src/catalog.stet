@@ -3,6 +3,8 @@ import json { Json }
 import unicode
 import ./hotel { Hotel }
 
+const dot_above: Char = '\u{307}'
+
 pub data File is Json { hotels: List<Hotel> }
   where Set.of(hotels.map(each => each.id)).size == hotels.size, "has two hotels with the same id"
 
@@ -11,16 +13,31 @@ pub type Catalog { by_city: Map<Text, List<Hotel>> }
 pub fn Catalog.new(file: File) -> Catalog {
   // A city has all of the file's hotels that are in it, and no others.
   claim every city: Text {
-    result.hotels_in(city)
-      == file.hotels.filter(each => unicode.name_key(each.city) == unicode.name_key(city))
+    result.hotels_in(city) == file.hotels.filter(each => city_key(each.city) == city_key(city))
   }
 
-  Catalog { by_city: file.hotels.group_by(each => unicode.name_key(each.city)) }
+  Catalog { by_city: file.hotels.group_by(each => city_key(each.city)) }
 }
 
 // Returns a city's hotels in the file's order. The name's case doesn't matter.
 pub fn Catalog.hotels_in(self, city: Str) -> [Hotel] {
   from self
 
-  @by_city.get(unicode.name_key(city)) else []
+  @by_city.get(city_key(city)) else []
+}
+
+// Names that differ only in case have one key. `unicode.name_key` misses two ways of writing
+// capitals: Turkish pairs i with İ and ı with I, and Greek leaves off the accents.
+fn city_key(city: Str) -> Text {
+  var key = "", letter: Char = ' '
+  for c in unicode.nfd(unicode.name_key(city)).chars {
+    if unicode.category(c) is not :nonspacing_mark {
+      letter = if c == 'ı' { 'i' } else { c }
+      key.push_char(letter)
+    } else if unicode.script(letter) is not :greek and not (letter == 'i' and c == dot_above) {
+      key.push_char(c)
+    }
+  }
+
+  key
 }
