@@ -43,6 +43,13 @@ pub fn parse(line: [u8]) -> Request? {
 }
 
 fn search_request(fields: SearchFields) -> Request {
+  // **No valid search is turned away,** and a refusal names the one that was.
+  claim if stay.is_valid(fields.check_in, fields.nights, fields.guests) {
+    result is :search(_)
+  } else {
+    result is :invalid(id, _) and id == fields.id
+  }
+
   // What's searched for is what was asked for.
   claim if result is :search(query) {
     query.id == fields.id

@@ -26,7 +26,13 @@ pub type Stay {
 
 pub type InvalidStay = no_adult | too_late
 
+// The party has an adult, and it leaves before the year 10000.
+pub spec fn is_valid(check_in: Date, night_count: Int, ages: [Age]) -> Bool {
+  (any age in ages { age >= 18 }) and check_in.plus_days(night_count) is not none
+}
+
 pub fn Stay.new(check_in: Date, night_count: NightCount, ages: Party) -> Stay {
+  claim succeeds == is_valid(check_in, night_count, ages)
   claim if succeeds {
     result.check_in == check_in and result.nights.size == night_count and result.ages == ages
   }
