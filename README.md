@@ -79,6 +79,6 @@ src/terms.stet says which bookings a hotel would take and what each costs, follo
 **Only tested**
 - Which spellings of a city count as the same.
 - Reading the file and requests, refusing invalid ones, and writing replies. test/run.py compares the built server's offers with the file that it read.
-- All that touches the socket (src/talk.stet): passing requests and replies on in order, slow clients, closing and shutting down. The `full` notice has no test.
+- All that touches the socket (src/talk.stet): passing requests and replies on in order, slow clients, a full server, closing and shutting down.
 - That the notice comes early, and that short searches end first.
 - That pricing doesn't panic. Offers are compared with a model that tries every division, for up to five guests, and with a second model for up to fifty.

@@ -11,6 +11,7 @@ import subprocess
 import time
 from collections import Counter
 from concurrent.futures import ThreadPoolExecutor
+from contextlib import contextmanager
 from datetime import date, timedelta
 
 PORT = int(os.environ["PORT"])
@@ -177,6 +178,35 @@ def the_largest_party_for_the_longest_stay():
     assert len(prices["big"]) == HOTELS
 
 
+def a_full_server_says_so_and_serves_the_clients_that_it_has():
+    """It needs a server with little memory, which has room for few clients."""
+    clients = []
+    for _ in range(100):
+        client = Client()
+        client.send(search("a", [40], 1, city="Atlantis"))
+        reply = json.loads(client.lines.readline())
+        if reply["type"] != "settled":
+            break
+        assert json.loads(client.lines.readline()) == {"type": "done", "id": "a"}
+        clients.append(client)
+    assert clients and reply == {"type": "closing", "reason": "full"}
+    for client in clients:
+        assert len(client.run([search("b", [40], 3, city="Faro")])["b"]) == 5
+
+
+@contextmanager
+def serving(**settings):
+    command = [os.environ["PROGRAM"], "--listen", f"127.0.0.1:{PORT}", "--hotels", "hotels.json"]
+    server = subprocess.Popen(command, stdout=subprocess.PIPE, env={**os.environ, **settings})
+    try:
+        assert server.stdout.readline().startswith(b"listening")
+        yield
+        server.terminate()
+        assert server.wait(10) == 0
+    finally:
+        server.kill()
+
+
 def main():
     rng = random.Random(0)
     hotels = [make_hotel(rng, f"h{i}", "Lisbon" if i < HOTELS else "Faro") for i in range(HOTELS + 5)]
@@ -184,10 +214,7 @@ def main():
     with open("hotels.json", "w") as file:
         json.dump({"hotels": hotels}, file)
 
-    command = [os.environ["PROGRAM"], "--listen", f"127.0.0.1:{PORT}", "--hotels", "hotels.json"]
-    server = subprocess.Popen(command, stdout=subprocess.PIPE)
-    try:
-        assert server.stdout.readline().startswith(b"listening")
+    with serving():
         for trial in [
             many_clients_at_once,
             a_client_that_closes_its_side_gets_every_reply,
@@ -199,10 +226,9 @@ def main():
             started = time.monotonic()
             trial()
             print(f"{trial.__name__}: {time.monotonic() - started:.2f} s")
-        server.terminate()
-        assert server.wait(10) == 0
-    finally:
-        server.kill()
+
+    with serving(STET_MEMORY="512M"):
+        a_full_server_says_so_and_serves_the_clients_that_it_has()
 
 
 if __name__ == "__main__":
