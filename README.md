@@ -20,7 +20,7 @@ That prints these four lines, shortened here:
 There's no sign-in or encryption, so listen only on a private network.
 
 ## The protocol
-Each message is one line of JSON, with a `type`. Amounts are whole numbers of the currency's smallest unit.
+Each message is one line of JSON, with a `type`, and ends in a newline. Amounts are whole numbers of the currency's smallest unit.
 
 | Request | Fields |
 |-|-|
@@ -67,7 +67,7 @@ src/terms.stet says which bookings a hotel would take and what each costs, follo
 - A search gives at most one notice, and isn't done without one.
 
 **The searches on a connection**
-- A valid search is taken unless its id is open or 10,000 are. At most 128 run at a time. They start in the order that they came, with the city, stay and `top` that were asked for.
+- A valid search is taken unless its id is open, 10,000 are, or the server is shutting down. At most 128 run at a time. They start in the order that they came, with the city, stay and `top` that were asked for.
 - No running search is passed over: at most 127 others have a turn before its next one, whatever else is sent.
 - A request, a start or a turn changes only the search that it's about. In its turn, a search says what it would say alone, under its own id.
 - After `done` or `canceled`, an id gets no offer, notice or last message until it's used for a new search.
@@ -78,7 +78,7 @@ src/terms.stet says which bookings a hotel would take and what each costs, follo
 
 **Only tested**
 - Which spellings of a city count as the same.
-- Reading the file and requests, refusing invalid ones, and writing replies. test/run.py compares the built server's offers with the file that it read.
+- Reading the file and requests, refusing those with a missing field or a value out of range, and writing replies. test/run.py compares the built server's offers with the file that it read.
 - All that touches the socket (src/talk.stet): passing requests and replies on in order, slow clients, a full server, closing and shutting down.
-- That the notice comes early, and that short searches end first.
+- That the notice comes early, and that a short search ends before a long one that's running beside it.
 - That pricing doesn't panic. Offers are compared with a model that tries every division, for up to five guests, and with a second model for up to fifty.
