@@ -1,4 +1,5 @@
-// All the hotels, by city. It doesn't change once it's read, so every core can use it.
+// One version of all the hotels, by city. Versions and searches share the hotels that they have in
+// common, so a search can keep its own for as long as it runs.
 import json { Json }
 import unicode
 import ./hotel { Hotel }
@@ -8,19 +9,26 @@ const dot_above: Char = '\u{307}'
 pub data File is Json { hotels: List<Hotel> }
   where Set.of(hotels.map(each => each.id)).size == hotels.size, "has two hotels with the same id"
 
-pub type Catalog { by_city: Map<Text, List<Hotel>> }
+// How many updates have been taken since the file was read for the first time.
+pub type Version = Int where 0 <= it
 
-pub fn Catalog.new(file: File) -> Catalog {
+pub type Catalog { pub readonly version: Version, by_city: Map<Text, List<Frozen<Hotel>>> }
+
+pub fn Catalog.new(file: File, version: Version = 0) -> Catalog {
   // A city has all of the file's hotels that are in it, and no others.
   claim every city: Text {
-    result.hotels_in(city) == file.hotels.filter(each => city_key(each.city) == city_key(city))
+    result.hotels_in(city).map(each => each.value)
+      == file.hotels.filter(each => city_key(each.city) == city_key(city))
   }
 
-  Catalog { by_city: file.hotels.group_by(each => city_key(each.city)) }
+  claim result.version == version
+
+  hotels = file.hotels.map(each => Frozen.of(each))
+  Catalog { version, by_city: hotels.group_by(each => city_key(each.city)) }
 }
 
 // Returns a city's hotels in the file's order. The name's case doesn't matter.
-pub fn Catalog.hotels_in(self, city: Str) -> [Hotel] {
+pub fn Catalog.hotels_in(self, city: Str) -> [Frozen<Hotel>] {
   from self
 
   @by_city.get(city_key(city)) else []

@@ -40,11 +40,11 @@ fn search(id: Str, city: Str = "Lisbon", guests: Str = "40,38") -> Text {
 test "a search gets a full price from each hotel in its city" {
   with_server(hotels_at([9000]), () => {
     expect send("site", [search("a", city: "LISBON")]) == [
-      `{"type":"offer","id":"a","offer":{"hotel":"h0","price":18000,"rooms":[`
+      `{"type":"offer","id":"a","version":0,"offer":{"hotel":"h0","price":18000,"rooms":[`
         + `{"room":"double","guests":[0,1],"nights":[`
         + `{"date":"2027-03-01","amount":9000,"free":false},`
         + `{"date":"2027-03-02","amount":9000,"free":false}]}],"fees":[]}}`,
-      `{"type":"settled","id":"a","top":[{"hotel":"h0","price":18000}],"unfinished":0}`,
+      `{"type":"settled","id":"a","version":0,"top":[{"hotel":"h0","price":18000}],"unfinished":0}`,
       `{"type":"done","id":"a"}`,
     ]
   })
@@ -54,7 +54,7 @@ test "an invalid search is refused, and the connection carries on" {
   with_server(hotels_at([9000]), () => {
     expect send("site", [search("a", guests: "9"), search("b", city: "Atlantis")]) == [
       `{"type":"refused","id":"a","reason":"invalid","message":"\"guests\": must include an adult"}`,
-      `{"type":"settled","id":"b","top":[],"unfinished":0}`,
+      `{"type":"settled","id":"b","version":0,"top":[],"unfinished":0}`,
       `{"type":"done","id":"b"}`,
     ]
   })

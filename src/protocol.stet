@@ -1,6 +1,7 @@
 // The messages on a connection. Each is one line of JSON.
 import json { Json }
 import time { Date }
+import ./catalog { Version }
 import ./hotel { Name }
 import ./offer { Offer }
 import ./ranking { Entry, TopCount }
@@ -82,8 +83,8 @@ pub type Reply =
 
 pub Reply is Json { tag = :member("type") }
 
-pub data OfferReply { id: SearchId, offer: Offer }
-pub data Notice { id: SearchId, top: List<Entry>, unfinished: Size }
+pub data OfferReply { id: SearchId, version: Version, offer: Offer }
+pub data Notice { id: SearchId, version: Version, top: List<Entry>, unfinished: Size }
 pub data Ending { id: SearchId }
 pub type RefusalReason = invalid | duplicate_id | busy | shutting_down
 pub data Refusal { id: SearchId, reason: RefusalReason, message: Text }

@@ -15,7 +15,7 @@ import ./vacancy
 data Candidate { hotel: Size, floor: Int }
 
 pub type Search {
-  pub readonly hotels: [Hotel],
+  pub readonly hotels: List<Frozen<Hotel>>,
   pub readonly stay: Stay,
   candidates: List<Candidate>,
   finished: Size = 0,  // how many of the candidates have been priced
@@ -63,7 +63,7 @@ fn floor_of(hotel: Hotel, stay: Stay) -> Int? {
   floor.of(tariff)
 }
 
-pub fn Search.new(hotels: [Hotel], take stay: Stay, wanted: TopCount) -> Search {
+pub fn Search.new(hotels: [Frozen<Hotel>], take stay: Stay, wanted: TopCount) -> Search {
   claim result.stay == old stay and result.ranking.wanted == wanted
   claim identical(result.hotels, hotels) and result.priced() == []
   claim result.ranking.added == [] and not result.is_settled

@@ -5,7 +5,8 @@ import ./samples { hotel_with, march, room }
 
 // Runs a search to its end, and describes what it says.
 fn story(hotels: [Hotel], wanted: TopCount) -> Text {
-  var search = Search(hotels, march(1, 1, [40, 38]), wanted), words = List<Text>()
+  var search = Search(hotels.map(each => Frozen.of(each)), march(1, 1, [40, 38]), wanted)
+  var words = List<Text>()
   loop {
     words.push(match search.next() {
       :offer(made) => "{made.hotel}={made.price}"
@@ -53,7 +54,9 @@ test "the settled results are the model's cheapest, and every offer is made" (se
   expected =
     hotels.filter_map(each => model.best_booking(each, trip).map(best => (best.0, "{each.id}")))
 
-  var search = Search(hotels, trip, wanted), offers = List<(Int, Text)>(), notices = 0
+  var search = Search(hotels.map(each => Frozen.of(each)), trip, wanted)
+  var offers = List<(Int, Text)>()
+  var notices = 0
   loop {
     match search.next() {
       :offer(made) => offers.push((made.price, made.hotel))

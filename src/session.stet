@@ -1,6 +1,6 @@
 // The open searches of one connection. They take turns, a hotel at a time, so a short search isn't
 // held up by a long one. Nothing here waits or touches the socket.
-import ./catalog { Catalog }
+import ./catalog { Catalog, Version }
 import ./protocol {
   Ending, Notice, OfferReply, Query, Refusal, RefusalReason, Reply, Request, SearchId,
 }
@@ -10,10 +10,10 @@ import ./search { Event, Search }
 const max_running = 128
 const max_open = 10_000
 
-data Running { id: SearchId, search: Search }
+// `version` is that of the search's hotels.
+data Running { id: SearchId, version: Version, search: Search }
 
 pub type Session {
-  hotels: read Catalog,
   open: Set<Text> = Set(),  // the ids of the searches that are waiting or running
   waiting: Deque<Query> = Deque(),
   running: Deque<Running> = Deque(),
@@ -30,10 +30,10 @@ pub type Session {
   }
   claim @running.size <= 128 and @open.size <= 10_000
 
-pub fn Session.new(hotels: Catalog) -> Session {
-  claim identical(result.hotels, hotels) and result.open.size == 0
+pub fn Session.new() -> Session {
+  claim result.open.size == 0
 
-  Session { hotels }
+  Session {}
 }
 
 pub fn Session.is_idle(self) -> Bool {
@@ -108,8 +108,9 @@ fn Session.cancel(edit self, id: SearchId) -> Reply? {
 }
 
 // Starts the first waiting search if there's room, behind those that are running. Then it gives the
-// first of those its turn, and returns what that has to say, if anything.
-pub fn Session.step(edit self) -> Reply? {
+// first of those its turn, and returns what that has to say, if anything. Only a search that starts
+// looks at `newest`, and it keeps that version to its end.
+pub fn Session.step(edit self, newest: Catalog) -> Reply? {
   // **No running search is passed over.** Each step moves it up a place until it has its turn, and
   // no request moves it back. So it waits for fewer than 128 steps, whatever else is sent.
   claim every at in 1..old @running.size {
@@ -117,11 +118,10 @@ pub fn Session.step(edit self) -> Reply? {
   }
 
   // **Searches start in the order that they came,** as soon as there's room.
-  claim identical(@hotels, old @hotels)
-  claim identical(@waiting.items(), (old @waiting).items()[(old self).starting().size..])
+  claim identical(@waiting.items(), (old @waiting).items()[(old self).starting(newest).size..])
 
   // **Only an open search speaks,** under its own id, and its `done` closes it and no other.
-  claim if (old self).lineup().first() is some(turn) {
+  claim if (old self).lineup(newest).first() is some(turn) {
     (old @open).has(turn.id)
       and @has_same_ids_but(old self, turn.id)
       and (if result is some(reply) { is_about(reply, turn.id) })
@@ -130,28 +130,31 @@ pub fn Session.step(edit self) -> Reply? {
     old @open.size == 0 and result is none and @open.size == 0
   }
 
-  // **It says what it would say alone,** and then goes to the back. The others don't change.
-  claim if (old self).lineup().first() is some(turn) {
+  // **It says what it would say alone,** at the version that it started with, and then goes to the
+  // back. The others don't change.
+  claim if (old self).lineup(newest).first() is some(turn) {
     (after, event) = take_turn(turn.search)
-    others = (old self).lineup()[1..]
-    tells(result, event)
+    others = (old self).lineup(newest)[1..]
+    tells(result, event, turn.version)
       and if event is :done {
         identical(@running.items(), others)
       } else {
-        identical(@running.items(), others + [Running { id: turn.id, search: after }])
+        identical(@running.items(), others + [Running { ..turn, search: after }])
       }
   }
 
   if @running.size < max_running and @waiting.pop_front() is some(Query { id, city, stay, top }) {
-    @running.push_back(Running { id, search: Search(@hotels.hotels_in(city), stay, top) })
+    search = Search(newest.hotels_in(city), stay, top)
+    @running.push_back(Running { id, version: newest.version, search })
   }
 
   var turn = try @running.pop_front()
   id = turn.id
+  version = turn.version
   reply: Reply? = match take turn.search.next() {
-    :offer(offer) => :offer(OfferReply { id, offer })
+    :offer(offer) => :offer(OfferReply { id, version, offer })
     :no_offer => none
-    :settled(top, unfinished) => :settled(Notice { id, top, unfinished })
+    :settled(top, unfinished) => :settled(Notice { id, version, top, unfinished })
     :done => {
       @open.swap_remove(id)
       return :done(Ending { id })
@@ -167,8 +170,7 @@ pub fn Session.step(edit self) -> Reply? {
 // **Searches don't disturb each other.** Apart from the one with this id, the same searches are
 // open, each just where it was in its work and in the line.
 spec fn Session.differs_only_in(self, before: Session, id: Str) -> Bool {
-  identical(@hotels, before.hotels)
-    and @has_same_ids_but(before, id)
+  @has_same_ids_but(before, id)
     and identical(
       @waiting.items().filter(query => query.id != id),
       before.waiting.items().filter(query => query.id != id),
@@ -184,12 +186,14 @@ spec fn Session.has_same_ids_but(self, before: Session, id: Str) -> Bool {
 }
 
 // The searches in the order of their turns, with any that the next step starts.
-spec fn Session.lineup(self) -> [Running] { @running.items() + @starting() }
+spec fn Session.lineup(self, newest: Catalog) -> [Running] { @running.items() + @starting(newest) }
 
 // The search that the next step starts, if any, which is of the city and stay that were asked for.
-fn Session.starting(self) -> List<Running> {
+// Its hotels are those of the version that it names.
+fn Session.starting(self, newest: Catalog) -> List<Running> {
   if @running.size < 128 and @waiting.first() is some(query) {
-    [Running { id: query.id, search: Search(@hotels.hotels_in(query.city), query.stay, query.top) }]
+    search = Search(newest.hotels_in(query.city), query.stay, query.top)
+    [Running { id: query.id, version: newest.version, search }]
   } else {
     []
   }
@@ -211,12 +215,14 @@ fn take_turn(search: Search) -> (Search, Event) {
   (after, event)
 }
 
-spec fn tells(reply: Reply?, event: Event) -> Bool {
+spec fn tells(reply: Reply?, event: Event, version: Version) -> Bool {
   match event {
-    :offer(offer) => reply is some(:offer(made)) and made.offer == offer
+    :offer(offer) => reply is some(:offer(made)) and made.offer == offer and made.version == version
     :no_offer => reply is none
-    :settled(top, unfinished) =>
-      reply is some(:settled(notice)) and notice.top == top and notice.unfinished == unfinished
+    :settled(top, unfinished) => reply is some(:settled(notice))
+      and notice.top == top
+      and notice.unfinished == unfinished
+      and notice.version == version
     :done => reply is some(:done(_))
   }
 }

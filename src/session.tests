@@ -30,11 +30,11 @@ fn Session.say(edit self, take request: Request) -> Text {
   describe(@handle(request) else return "")
 }
 
-fn Session.run(edit self, max_steps: Int = 1_000_000) -> List<Text> {
+fn Session.run(edit self, hotels: Catalog, max_steps: Int = 1_000_000) -> List<Text> {
   var said = List<Text>()
   for _ in 0..max_steps {
     if @is_idle() { break }
-    if @step() is some(reply) { said.push(describe(reply)) }
+    if @step(hotels) is some(reply) { said.push(describe(reply)) }
   }
 
   said
@@ -42,30 +42,30 @@ fn Session.run(edit self, max_steps: Int = 1_000_000) -> List<Text> {
 
 test "searches take turns, so a short one ends first" {
   hotels = portugal()
-  var session = Session(hotels)
+  var session = Session()
   expect session.say(ask("a")) == "" and session.say(ask("b", "Porto")) == ""
-  expect session.run().join(" ") == "a:100 a:settled b:50 a:200 b:settled a:300 b:done a:done"
+  expect session.run(hotels).join(" ") == "a:100 a:settled b:50 a:200 b:settled a:300 b:done a:done"
 }
 
 test "a cancel ends only its own search, whether that's running or waiting" {
   hotels = portugal()
-  var session = Session(hotels)
+  var session = Session()
   _ = session.say(ask("a"))
-  expect session.run(2) == ["a:100", "a:settled"]
+  expect session.run(hotels, 2) == ["a:100", "a:settled"]
   _ = session.say(ask("b", "Porto"))
   _ = session.say(ask("c"))
   expect session.say(:cancel("a")) == "a:canceled" and session.say(:cancel("c")) == "c:canceled"
-  expect session.run() == ["b:50", "b:settled", "b:done"]
+  expect session.run(hotels) == ["b:50", "b:settled", "b:done"]
   expect session.say(:cancel(each("a", "b", "unknown"))) == ""
 }
 
 test "searches that keep coming and being canceled don't hold up an older one" {
   hotels = portugal()
-  var session = Session(hotels), said = List<Text>()
+  var session = Session(), said = List<Text>()
   _ = session.say(ask("old"))
   for _ in 0..20 {
     _ = session.say(ask("new"))
-    said.append(session.run(1))
+    said.append(session.run(hotels, 1))
     _ = session.say(:cancel("new"))
   }
 
@@ -75,22 +75,38 @@ test "searches that keep coming and being canceled don't hold up an older one" {
 
 test "an id can't be used again until its search has ended" {
   hotels = portugal()
-  var session = Session(hotels)
+  var session = Session()
   _ = session.say(ask("a", "Porto"))
   expect session.say(ask("a")) == "a:duplicate_id"
-  expect session.run() == ["a:50", "a:settled", "a:done"]
-  expect session.say(ask("a")) == "" and session.run().size == 5
+  expect session.run(hotels) == ["a:50", "a:settled", "a:done"]
+  expect session.say(ask("a")) == "" and session.run(hotels).size == 5
+}
+
+test "a search keeps the version that was the newest when it started" {
+  dearer = Catalog(File { hotels: [hotel_with([room("double", 2, 999)])] }, version: 7)
+  var session = Session(), said = List<Text>()
+  _ = session.say(ask("a"))
+  _ = session.say(ask("b"))
+  for step in 0..8 {
+    match session.step(if step == 0 { portugal() } else { dearer }) {
+      some(:offer(made)) => said.push("{made.id}:{made.offer.price}@{made.version}")
+      some(:settled(notice)) => said.push("{notice.id}:settled@{notice.version}")
+      else => {}
+    }
+  }
+
+  expect said.join(" ") == "a:100@0 a:settled@0 b:999@7 a:200@0 b:settled@7 a:300@0"
 }
 
 test "a search over the limit is refused, and all those in line are run" {
   set_time_limit(120s)
   hotels = portugal()
-  var session = Session(hotels)
+  var session = Session()
   for i in 0..max_open { expect session.say(ask("s{i}", "Porto")) == "" }
 
   expect session.say(ask("late")) == "late:busy"
-  expect session.run(300).size == 300 and session.running.size <= max_running
-  expect session.run().size == 3 * max_open - 300
+  expect session.run(hotels, 300).size == 300 and session.running.size <= max_running
+  expect session.run(hotels).size == 3 * max_open - 300
   expect session.say(ask("late")) == ""
 }
 
@@ -101,7 +117,7 @@ test "each search says just what it would say alone, until it's canceled" (actio
   hotels = portugal()
 
   // What each open search has yet to say.
-  var session = Session(hotels), scripts = Map<Text, Deque<Text>>()
+  var session = Session(), scripts = Map<Text, Deque<Text>>()
   for action in actions + List.filled(15, Action.step) {
     match action {
       :ask(who, is_lisbon) => {
@@ -114,7 +130,7 @@ test "each search says just what it would say alone, until it's canceled" (actio
         was_open = scripts.swap_remove(who.name) is not none
         expect session.say(:cancel(who.name)) == if was_open { "{who.name}:canceled" } else { "" }
       }
-      :step | :step_twice => for said in session.run(if action is :step { 1 } else { 2 }) {
+      :step | :step_twice => for said in session.run(hotels, if action is :step { 1 } else { 2 }) {
         (id, word) = said.cut(':')
         edit script = scripts.get(id) else panic("a search spoke after its last message")
         expect (try script.pop_front()) == try word
@@ -170,7 +186,7 @@ type Case = cancel_running | cancel_waiting | repeat_running | repeat_waiting | 
 // while 128 searches were running and others were waiting.
 fn compare_with_line(seed: u64) -> List<Case> {
   hotels = portugal()
-  var rng = random.new(seed), session = Session(hotels), line = Line {}
+  var rng = random.new(seed), session = Session(), line = Line {}
   var used = Set<Text>(), cases = List<Case>()
   for round in 0..800 {
     // At first it only asks and steps, in turn, to fill the connection.
@@ -199,14 +215,14 @@ fn compare_with_line(seed: u64) -> List<Case> {
         line.waiting.retain(each => each.id != id)
         line.running.retain(each => each.id != id)
       }
-      else => expect session.run(1).join("") == line.step()
+      else => expect session.run(hotels, 1).join("") == line.step()
     }
 
     if is_crowded and case is some(seen) { cases.push(seen) }
   }
 
   while not (line.waiting.is_empty() and line.running.is_empty()) {
-    expect session.run(1).join("") == line.step()
+    expect session.run(hotels, 1).join("") == line.step()
   }
 
   expect session.is_idle()

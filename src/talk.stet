@@ -28,7 +28,7 @@ pub const options: listener.Options = listener.Options {
 }
 
 pub fn handle_connection(edit connection: Connection, hotels: Catalog) {
-  var session = Session(hotels)
+  var session = Session()
   loop {
     if session.is_idle() {
       connection.mark_idle()  // A shutdown doesn't wait for a connection with no open search.
@@ -44,7 +44,7 @@ pub fn handle_connection(edit connection: Connection, hotels: Catalog) {
       return connection.send(output + closing_line(reason))
     }
 
-    run_batch(edit session, edit output)
+    run_batch(edit session, hotels, edit output)
     if not output.is_empty() { connection.send_while_reading(output, max_unread_input) }
     if not tasks.yield_now() { fail EndReason.aborted }
   }
@@ -79,10 +79,10 @@ fn answer(edit session: Session, take request: Request) -> Reply? {
   session.handle(request)
 }
 
-fn run_batch(edit session: Session, edit output: Text) {
+fn run_batch(edit session: Session, newest: Catalog, edit output: Text) {
   deadline = Clock.monotonic() + batch_time
   while not session.is_idle() {
-    if session.step() is some(reply) {
+    if session.step(newest) is some(reply) {
       output.add(reply.line())
 
       // The sooner that the caller has the notice, the more work its cancel saves.

@@ -2,7 +2,7 @@
 // are.
 part of search
 
-proof fn takers_have_rooms(hotels: [Hotel], stay: Stay) {
+proof fn takers_have_rooms(hotels: [Frozen<Hotel>], stay: Stay) {
   claim every hotel in hotels {
     if terms.can_take(hotel, stay) { terms.has_room(hotel, stay) }
   } by {
