@@ -1,5 +1,6 @@
 // Helpers that the tests share.
 import time { Date }
+import ./change { Change }
 import ./hotel { Beds, Cents, Hotel, Name, Rate, RoomType }
 import ./stay { NightCount, Party, Stay }
 
@@ -24,4 +25,9 @@ pub fn room(id: Name, sleeps: Beds, price: Cents, available: Size = 9) -> RoomTy
 
 pub fn hotel_with(rooms: List<RoomType>, id: Name = "inn") -> Hotel {
   Hotel { id, city: "Lisbon", rooms }
+}
+
+// A change to the price of a hotel's double room, from one day of March 2027 to another.
+pub fn reprice(hotel: Name, first: Int, last: Int, price: Cents) -> Change {
+  Change { hotel, room: "double", first: day_in_march(first), last: day_in_march(last), price }
 }
