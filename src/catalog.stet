@@ -2,7 +2,8 @@
 // common, so a search can keep its own for as long as it runs.
 import json { Json }
 import unicode
-import ./hotel { Hotel }
+import ./change { Change }
+import ./hotel { Hotel, RoomType }
 
 const dot_above: Char = '\u{307}'
 
@@ -32,6 +33,47 @@ pub fn Catalog.hotels_in(self, city: Str) -> [Frozen<Hotel>] {
   from self
 
   @by_city.get(city_key(city)) else []
+}
+
+pub type Problem = unknown_hotel | unknown_room | no_rate
+
+// The first change of an update that can't be made, by its position.
+pub data BadChange { at: Size, problem: Problem }
+
+// Returns the next version, which has all of the changes, in order.
+pub fn Catalog.updated(self, changes: [Change]) -> Catalog {
+  var by_city = copy @by_city
+  for at, change in changes {
+    city = city_of(by_city, change.hotel) else fail BadChange { at, problem: :unknown_hotel }
+    for edit hotel in by_city[city] {
+      if hotel.id != change.hotel { continue }
+      var changed = copy hotel.value
+      change_room(edit changed, change) catch problem { fail BadChange { at, problem } }
+      hotel = Frozen.of(changed)
+    }
+  }
+
+  Catalog { version: @version + 1, by_city }
+}
+
+fn city_of(by_city: Map<Text, List<Frozen<Hotel>>>, hotel_id: Str) -> Text? {
+  for city, hotels in by_city {
+    if hotels.any(each => each.id == hotel_id) { return city }
+  }
+
+  none
+}
+
+fn change_room(edit hotel: Hotel, change: Change) {
+  at = hotel.rooms.find_where(room => room.id == change.room) else fail Problem.unknown_room
+  hotel.rooms[at] = change.applied_to(hotel.rooms[at]) else fail Problem.no_rate
+}
+
+pub fn Catalog.room(self, hotel_id: Str, room_id: Str) -> read RoomType? {
+  from self
+
+  hotel = try @by_city[try city_of(@by_city, hotel_id)].first_where(each => each.id == hotel_id)
+  hotel.rooms.first_where(room => room.id == room_id)
 }
 
 // Names that differ only in case have one key. `unicode.name_key` misses two ways of writing

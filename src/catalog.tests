@@ -1,4 +1,5 @@
 import ./hotel { Name }
+import ./samples { hotel_with, rate, reprice, room }
 
 const good = """
   \{"hotels": [
@@ -105,4 +106,48 @@ test "a file that's ambiguous or out of range is refused" {
   expect complaint("06-01", "01-31").contains("free-night")
   expect complaint(`"nth": 4`, `"nth": 1`).contains("nth")
   expect complaint("adult_night", "week").contains("per")
+}
+
+// ## Updates
+
+// Two hotels in Lisbon and one in Porto, each with a single and a double.
+fn inns() -> List<Hotel> {
+  rooms: List<RoomType> = [room("single", 1, 30), room("double", 2, 50)]
+  [
+    hotel_with(rooms, "a"),
+    hotel_with(rooms, "b"),
+    Hotel { ..hotel_with(rooms, "p"), city: "Porto" },
+  ]
+}
+
+fn Catalog.all_inns(self) -> List<Hotel> {
+  (@hotels_in("Lisbon") + @hotels_in("Porto")).map(each => each.value)
+}
+
+test "an update makes its changes in order, to just the rooms that they name" {
+  first = Catalog(File { hotels: inns() })
+  second = first.updated([reprice("b", 1, 9, 60), reprice("p", 1, 31, 5), reprice("b", 5, 31, 70)])
+
+  var expected = inns()
+  expected[1].rooms[1].rates = [rate(1, 4, 60), rate(5, 9, 70), rate(10, 31, 70)]
+  expected[2].rooms[1].rates = [rate(1, 31, 5)]
+  expect second.version == 1 and second.all_inns() == expected
+  expect second.room("b", "double") == expected[1].rooms[1]
+  expect first.version == 0 and first.all_inns() == inns()
+}
+
+test "an update that changes no value is a version too" {
+  same = Catalog(File { hotels: inns() }, version: 4).updated([reprice("a", 1, 31, 50)])
+  expect same.version == 5 and same.all_inns() == inns()
+}
+
+test "a bad update names its first bad change" {
+  hotels = Catalog(File { hotels: inns() })
+  fine = reprice("a", 1, 31, 60)
+  (bad, problem) = each(
+    (Change { ..fine, hotel: "A" }, Problem.unknown_hotel),
+    (Change { ..fine, room: "suite" }, Problem.unknown_room),
+    (Change { ..fine, last: samples.date("2027-04-01") }, Problem.no_rate),
+  )
+  expect hotels.updated([fine, bad, bad]) fails e and e == BadChange { at: 1, problem }
 }
