@@ -4,7 +4,7 @@ import tasks
 import server/scenarios { checkpoint, send_sigterm, wait, write_bytes }
 import ./hotel
 import ./protocol { Reply }
-import ./samples { hotel_with, room }
+import ./samples { hotel_with, reprice, room }
 
 with scenarios
 
@@ -200,6 +200,19 @@ test "a shutdown lets an open search finish, and refuses a new one" {
     )
     expect replies.has("b shutting_down")
     expect replies.size == many + 4 and replies.last_items(2) == ["a done", "shutting_down"]
+  })
+}
+
+// An update of a hotel's double room, for the two nights that `search` asks for.
+fn update(id: Str, price: hotel.Cents, hotel_id: hotel.Name = "h0") -> Text {
+  changes = [reprice(hotel_id, 1, 2, price)]
+  json.object().put("type", "update").put("id", id).put("changes", changes).finish()
+}
+
+test "a server with no folder for updates refuses them" {
+  with_server(hotels_at([10]), () => {
+    expect describe(send("site", [update("u", 5), search("a")]))
+      == ["u read_only", "a offer 20", "a settled", "a done"]
   })
 }
 

@@ -2,6 +2,7 @@
 import json { Json }
 import time { Date }
 import ./catalog { Version }
+import ./change { Change }
 import ./hotel { Name }
 import ./offer { Offer }
 import ./ranking { Entry, TopCount }
@@ -12,7 +13,7 @@ pub type SearchId = Name
 
 // ## Requests
 
-type Message = search(SearchFields) | cancel(Envelope)
+type Message = search(SearchFields) | cancel(Envelope) | update(Update)
 Message is Json { tag = :member("type") }
 
 data SearchFields {
@@ -24,22 +25,31 @@ data SearchFields {
   top: TopCount = 1,
 }
 
+pub type Changes = List<Change> where it.size >= 1, "must list at least one change"
+
+// The id is only repeated in the reply.
+pub data Update { id: Name, changes: Changes }
+
 // The least that a line must have for the server to answer it and carry on.
 data Envelope is Json { id: SearchId }
 
 pub data Query { id: SearchId, city: Name, stay: Stay, top: TopCount }
 pub type Request = search(Query) | cancel(SearchId) | invalid(id: SearchId, why: Text)
 
+// A connection's searches take the requests. Updates are for the whole server.
+pub type Input = request(Request) | update(Update)
+
 // Returns none if the line has no id that a refusal could name.
-pub fn parse(line: [u8]) -> Request? {
+pub fn parse(line: [u8]) -> Input? {
   message = json.decode_strict<Message>(line) catch e {
     envelope = try json.try_decode<Envelope>(try line.utf8())
-    return :invalid(envelope.id, e.public_message())
+    return :request(:invalid(envelope.id, e.public_message()))
   }
 
   match message {
-    :search(fields) => search_request(fields)
-    :cancel(envelope) => :cancel(envelope.id)
+    :search(fields) => :request(search_request(fields))
+    :cancel(envelope) => :request(:cancel(envelope.id))
+    :update(update) => :update(update)
   }
 }
 
@@ -86,7 +96,7 @@ pub Reply is Json { tag = :member("type") }
 pub data OfferReply { id: SearchId, version: Version, offer: Offer }
 pub data Notice { id: SearchId, version: Version, top: List<Entry>, unfinished: Size }
 pub data Ending { id: SearchId }
-pub type RefusalReason = invalid | duplicate_id | busy | shutting_down
+pub type RefusalReason = invalid | duplicate_id | busy | shutting_down | read_only
 pub data Refusal { id: SearchId, reason: RefusalReason, message: Text }
 pub type ClosingReason = bad_request | line_too_long | idle | full | shutting_down
 pub data Closing { reason: ClosingReason }

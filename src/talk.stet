@@ -4,7 +4,8 @@ import net
 import tasks
 import server/listener { Connection, EndReason }
 import ./catalog { Catalog }
-import ./protocol { Closing, ClosingReason, Refusal, Reply, Request }
+import ./hotel { Name }
+import ./protocol { Closing, ClosingReason, Refusal, Reply, Request, Update }
 import ./session { Session }
 
 const max_line_size = 16 << 10
@@ -63,8 +64,12 @@ fn read_requests(
 ) -> ClosingReason? {
   while has_line(connection) and output.size < batch_size {
     line = connection.read_line(max_line_size) catch :too_long { return :line_too_long }
-    request = protocol.parse(line) else return :bad_request
-    if answer(edit session, request) is some(reply) { output.add(reply.line()) }
+    match take (protocol.parse(line) else return :bad_request) {
+      :request(request) => if answer(edit session, request) is some(reply) {
+        output.add(reply.line())
+      }
+      :update(update) => output.add(answer_update(update).line())
+    }
   }
 
   none
@@ -72,11 +77,19 @@ fn read_requests(
 
 // A shutdown takes no new searches, or a busy connection would never get to finish its open ones.
 fn answer(edit session: Session, take request: Request) -> Reply? {
-  if request is :search(query) and listener.is_draining() {
-    return :refused(Refusal { id: query.id, reason: :shutting_down, message: "try another server" })
-  }
+  if request is :search(query) and listener.is_draining() { return shutting_down(query.id) }
 
   session.handle(request)
+}
+
+fn answer_update(update: Update) -> Reply {
+  if listener.is_draining() { return shutting_down(update.id) }
+
+  :refused(Refusal { id: update.id, reason: :read_only, message: "the server has no --updates" })
+}
+
+fn shutting_down(id: Name) -> Reply {
+  :refused(Refusal { id, reason: :shutting_down, message: "try another server" })
 }
 
 fn run_batch(edit session: Session, newest: Catalog, edit output: Text) {
