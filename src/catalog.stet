@@ -1,6 +1,7 @@
 // One version of all the hotels, by city. Versions and searches share the hotels that they have in
 // common, so a search can keep its own for as long as it runs.
 import json { Json }
+import settings
 import unicode
 import ./change { Change }
 import ./hotel { Hotel, RoomType }
@@ -10,7 +11,12 @@ const dot_above: Char = '\u{307}'
 pub data File is Json { hotels: List<Hotel> }
   where Set.of(hotels.map(each => each.id)).size == hotels.size, "has two hotels with the same id"
 
-// How many updates have been taken since the file was read for the first time.
+pub fn File.read(path: Path) -> File {
+  // allow(mass-assignment): the operator's file sets every field of a rate.
+  settings.json_file<File>(path)
+}
+
+// How many updates have been made to the file's rates.
 pub type Version = Int where 0 <= it
 
 pub type Catalog { pub readonly version: Version, by_city: Map<Text, List<Frozen<Hotel>>> }

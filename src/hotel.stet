@@ -12,7 +12,7 @@ pub type Cents = Int where 0 <= it <= 10_000_000_000
 pub type Beds = Int where 1 <= it <= 50
 
 // The price and the restrictions for each night from `first` to `last`.
-pub data Rate {
+pub data Rate is Json {
   first: Date,
   last: Date,
   price: Cents,

@@ -86,7 +86,8 @@ fn describe(lines: [Text]) -> List<Text> {
     :settled(notice) => "{notice.id} settled"
     :done(ending) => "{ending.id} done"
     :canceled(ending) => "{ending.id} canceled"
-    :refused(refusal) => "{refusal.id} {refusal.reason.name}"
+    :updated(taken) => "{taken.id} updated {taken.version}"
+    :refused(refused) => "{refused.id} {refused.reason.name}"
     :closing(closing) => closing.reason.name
   })
 }

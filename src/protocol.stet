@@ -88,6 +88,7 @@ pub type Reply =
   | settled(Notice)
   | done(Ending)
   | canceled(Ending)
+  | updated(Confirmation)
   | refused(Refusal)
   | closing(Closing)
 
@@ -96,9 +97,14 @@ pub Reply is Json { tag = :member("type") }
 pub data OfferReply { id: SearchId, version: Version, offer: Offer }
 pub data Notice { id: SearchId, version: Version, top: List<Entry>, unfinished: Size }
 pub data Ending { id: SearchId }
-pub type RefusalReason = invalid | duplicate_id | busy | shutting_down | read_only
+pub data Confirmation { id: Name, version: Version }
+pub type RefusalReason = invalid | duplicate_id | busy | shutting_down | read_only | not_saved
 pub data Refusal { id: SearchId, reason: RefusalReason, message: Text }
 pub type ClosingReason = bad_request | line_too_long | idle | full | shutting_down
 pub data Closing { reason: ClosingReason }
+
+pub fn refusal(id: Name, reason: RefusalReason, message: Str) -> Reply {
+  :refused(Refusal { id, reason, message })
+}
 
 pub fn Reply.line(self) -> Text { json.encode(self) + "\n" }

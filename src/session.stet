@@ -1,9 +1,7 @@
 // The open searches of one connection. They take turns, a hotel at a time, so a short search isn't
 // held up by a long one. Nothing here waits or touches the socket.
 import ./catalog { Catalog, Version }
-import ./protocol {
-  Ending, Notice, OfferReply, Query, Refusal, RefusalReason, Reply, Request, SearchId,
-}
+import ./protocol { Ending, Notice, OfferReply, Query, Reply, Request, SearchId, refusal }
 import ./search { Event, Search }
 
 // A running search holds a floor for each hotel in its city, so the rest wait in line to start.
@@ -89,10 +87,6 @@ fn Session.begin(edit self, take query: Query) -> Reply? {
   @open.add(query.id)
   @waiting.push_back(query)
   none
-}
-
-fn refusal(id: SearchId, reason: RefusalReason, message: Str) -> Reply {
-  :refused(Refusal { id, reason, message })
 }
 
 // A cancel can cross with the search's `done`. It then gets no reply, so that a search has just one
@@ -204,7 +198,7 @@ spec fn is_about(reply: Reply, id: Str) -> Bool {
     :offer(made) => made.id == id
     :settled(notice) => notice.id == id
     :done(ending) => ending.id == id
-    :canceled(_) | :refused(_) | :closing(_) => false
+    :canceled(_) | :updated(_) | :refused(_) | :closing(_) => false
   }
 }
 

@@ -22,6 +22,7 @@ fn describe(reply: Reply) -> Text {
     :done(ending) => "{ending.id}:done"
     :canceled(ending) => "{ending.id}:canceled"
     :refused(refused) => "{refused.id}:{refused.reason.name}"
+    :updated(_) => "updated"
     :closing(_) => "closing"
   }
 }

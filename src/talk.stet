@@ -5,7 +5,7 @@ import tasks
 import server/listener { Connection, EndReason }
 import ./catalog { Catalog }
 import ./hotel { Name }
-import ./protocol { Closing, ClosingReason, Refusal, Reply, Request, Update }
+import ./protocol { Closing, ClosingReason, Reply, Request, Update, refusal }
 import ./session { Session }
 
 const max_line_size = 16 << 10
@@ -28,7 +28,12 @@ pub const options: listener.Options = listener.Options {
   limits: tasks.Limits { cpu: :per_slice(10s), memory: 256 << 20 },
 }
 
-pub fn handle_connection(edit connection: Connection, hotels: Catalog) {
+// `newest` and `save` do as they do in saved.stet.
+pub fn handle_connection(
+  edit connection: Connection,
+  newest: fn() -> Frozen<Catalog>,
+  save: fn(Update) -> Reply?,
+) {
   var session = Session()
   loop {
     if session.is_idle() {
@@ -41,11 +46,11 @@ pub fn handle_connection(edit connection: Connection, hotels: Catalog) {
 
     // A bad line closes the connection, since the client may be speaking some other protocol.
     var output = ""
-    if read_requests(edit connection, edit session, edit output) is some(reason) {
+    if read_requests(edit connection, edit session, edit output, save) is some(reason) {
       return connection.send(output + closing_line(reason))
     }
 
-    run_batch(edit session, hotels, edit output)
+    run_batch(edit session, newest(), edit output)
     if not output.is_empty() { connection.send_while_reading(output, max_unread_input) }
     if not tasks.yield_now() { fail EndReason.aborted }
   }
@@ -61,6 +66,7 @@ fn read_requests(
   edit connection: Connection,
   edit session: Session,
   edit output: Text,
+  save: fn(Update) -> Reply?,
 ) -> ClosingReason? {
   while has_line(connection) and output.size < batch_size {
     line = connection.read_line(max_line_size) catch :too_long { return :line_too_long }
@@ -68,7 +74,7 @@ fn read_requests(
       :request(request) => if answer(edit session, request) is some(reply) {
         output.add(reply.line())
       }
-      :update(update) => output.add(answer_update(update).line())
+      :update(update) => output.add(answer_update(update, save).line())
     }
   }
 
@@ -82,15 +88,14 @@ fn answer(edit session: Session, take request: Request) -> Reply? {
   session.handle(request)
 }
 
-fn answer_update(update: Update) -> Reply {
+// If the update may or may not have been saved, no reply would be true, so the connection ends.
+fn answer_update(update: Update, save: fn(Update) -> Reply?) -> Reply {
   if listener.is_draining() { return shutting_down(update.id) }
 
-  :refused(Refusal { id: update.id, reason: :read_only, message: "the server has no --updates" })
+  save(update) else fail EndReason.aborted
 }
 
-fn shutting_down(id: Name) -> Reply {
-  :refused(Refusal { id, reason: :shutting_down, message: "try another server" })
-}
+fn shutting_down(id: Name) -> Reply { refusal(id, :shutting_down, "try another server") }
 
 fn run_batch(edit session: Session, newest: Catalog, edit output: Text) {
   deadline = Clock.monotonic() + batch_time

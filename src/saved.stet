@@ -1,0 +1,111 @@
+// The rates of a server that takes updates. One change to the store both saves an update and makes
+// its catalog the newest, so a search sees an update just when it's on disk.
+import codec
+import io
+import settings
+import sha256
+import server/rules
+import server/saved_state
+import server/store
+import ./catalog { BadChange, Catalog, File, Problem, Version }
+import ./hotel { Name, Rate }
+import ./protocol { Confirmation, Reply, Update, refusal }
+
+pub type State {
+  file_digest: Text = "",  // of the file of hotels that the updates were made to
+  version: Version = 0,
+
+  // All the rates of each room that has had a change, by hotel and room.
+  rates: store.Table<(Text, Text), List<Rate>> = store.Table(),
+
+  // Its one row is the file with those rates, in the form that searches need.
+  newest: store.Table<Int, Frozen<Catalog>, store.Unsaved> = store.Table(),
+}
+
+pub State is store.Tables
+
+pub State is saved_state.Stored {
+  fn rules(_before: State, _after: State, edit _tx: saved_state.Tx) {}
+}
+
+pub const database = saved_state.Database<State>.new()
+const only_row = 0
+
+// ## Starting
+
+// Reads the file of hotels, and goes on from the updates that were saved.
+pub fn load(path: Path) {
+  digest = digest_of(path)
+  file = File.read(path)
+  if digest_of(path) != digest {
+    fail settings.invalid("--hotels", "changed while it was read")
+  }
+
+  state = database.state()
+  if state.version > 0 and state.file_digest != digest {
+    fail settings.invalid(
+      "--updates",
+      "the file of hotels has changed since this folder's updates were made, so use an empty folder",
+    )
+  }
+
+  hotels = Frozen.of(state.restore(file))
+  database.change(rules.no_caller(), (draft, tx) => {
+    tx.allow_when_full()
+    draft.file_digest = digest
+    draft.newest.put(only_row, hotels)
+  })
+}
+
+fn digest_of(path: Path) -> Text {
+  codec.hex(sha256.sha256(io.read(path) catch e { fail settings.invalid("--hotels", "{e}") }))
+}
+
+fn State.restore(self, take file: File) -> Catalog {
+  var hotels = take file.hotels
+  for edit hotel in hotels {
+    for at in 0..hotel.rooms.size {
+      if @rates.get((hotel.id, hotel.rooms[at].id)) is some(rates) { hotel.rooms[at].rates = rates }
+    }
+  }
+
+  Catalog(File { hotels }, @version)
+}
+
+// ## Serving
+
+// It includes every update that has been answered, and none that a crash could undo.
+pub fn newest() -> Frozen<Catalog> { database.state().catalog() }
+
+fn State.catalog(self) -> Frozen<Catalog> {
+  @newest.get(only_row) else panic("load has been called")
+}
+
+// Returns the reply once the update is on disk, or none if it isn't known whether it was saved.
+pub fn save(update: Update) -> Reply? {
+  database.change(rules.no_caller(), (state, _) => state.apply(update)) catch e {
+    Log.line("couldn't save an update: {e}")
+    if e.had_no_effect() { refusal(update.id, :not_saved, "try again later") } else { none }
+  }
+}
+
+fn State.apply(edit self, update: Update) -> Reply {
+  next = @catalog().updated(update.changes) catch BadChange { at, problem } {
+    return refusal(update.id, :invalid, "\"changes[{at}]\": {explain(problem)}")
+  }
+
+  for change in update.changes {
+    room = next.room(change.hotel, change.room) else panic("the room was just changed")
+    @rates.put((change.hotel, change.room), room.rates)
+  }
+
+  @version = next.version
+  @newest.put(only_row, Frozen.of(next))
+  :updated(Confirmation { id: update.id, version: @version })
+}
+
+table explain(problem: Problem) -> Str {
+  :unknown_hotel => "names an unknown hotel"
+  :unknown_room  => "names a room that its hotel doesn't have"
+  :no_rate       => "has a night with no rate, which needs both `price` and `available`"
+}
