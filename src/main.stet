@@ -22,19 +22,21 @@ data Options is cli.Cli {
 // The exit code is 2 for a bad option, or a file of hotels that's bad or has changed under its
 // updates. It's 3 if the folder is in use, 4 if it's damaged, and 1 for any other failure.
 fn main() {
-  Options { listen: address, hotels: file, updates } = cli.read<Options>("stay-quotes")
-  if updates is some(folder) {
+  Options { listen: address, hotels: file, updates: kept_in } = cli.read<Options>("stay-quotes")
+  if kept_in is some(folder) {
     with saved_state.Store = saved.database.open_in(folder.path()) {
       saved.load(file.path())
       saved.database.upkeep()
-        .run(() => serve(address, () => saved.newest(), update => saved.save(update)))
+        .run(() => serve(address, () => saved.newest(), updates => saved.save(updates)))
     }
   } else {
     hotels = Frozen.of(Catalog(catalog.File.read(file.path())))
     serve(
       address,
       () => hotels,
-      update => refusal(update.id, :read_only, "the server was started without --updates"),
+      updates => updates.map(
+        update => refusal(update.id, :read_only, "the server has no --updates")
+      ),
     )
   }
 }
@@ -42,7 +44,7 @@ fn main() {
 fn serve(
   address: net.Address,
   newest: concurrent fn() -> Frozen<Catalog>,
-  save: concurrent fn(Update) -> Reply?,
+  save: concurrent fn([Update]) -> List<Reply>?,
 ) {
   cores.each(cores.count(), _ => {
     has_listened = listener.serve(

@@ -81,11 +81,16 @@ fn State.catalog(self) -> Frozen<Catalog> {
   @newest.get(only_row) else panic("load has been called")
 }
 
-// Returns the reply once the update is on disk, or none if it isn't known whether it was saved.
-pub fn save(update: Update) -> Reply? {
-  database.change(rules.no_caller(), (state, _) => state.apply(update)) catch e {
+// Takes or refuses each update in turn, and returns their replies once they're on disk. It's none
+// if it isn't known whether they were saved.
+pub fn save(updates: [Update]) -> List<Reply>? {
+  database.change(
+    rules.no_caller(),
+    (state, _) => updates.map(update => state.apply(update)),
+  ) catch e {
     Log.line("couldn't save an update: {e}")
-    if e.had_no_effect() { refusal(update.id, :not_saved, "try again later") } else { none }
+    if not e.had_no_effect() { return none }
+    updates.map(update => refusal(update.id, :not_saved, "try again later"))
   }
 }
 

@@ -170,3 +170,31 @@ test "a folder that has taken no update suits a new file, and is then tied to th
     expect failed_start(arguments("missing.json")) == [2]
   })
 }
+
+fn twin_at(price: Int) -> Text { update([twin("03-01", "03-03", "\"price\":{price}")]) }
+
+test "updates that are sent together are answered in order, even before a bad line" {
+  with_server(() => {
+    no_rate = update([twin("03-01", "04-01", `"price":1`)])
+    expect send("site", [
+      twin_at(1),
+      twin_at(-1),
+      twin_at(2),
+      no_rate,
+      twin_at(3),
+      "hello",
+      twin_at(4),
+    ]) == "updated v1, invalid, updated v2, invalid, updated v3, closing bad_request"
+    expect send("other", [search("03-01", "40")]).starts_with("baixa-rooms 1509 v3")
+  })
+}
+
+test "a slow disk keeps up with a hundred updates a second" {
+  with_server(() => {
+    set_disk_fault(:slow(50ms))
+    started = checkpoint().at
+    replies = write_lines("site", List.filled_by(100, i => twin_at(i)).map(line => line[..]))
+    expect describe(replies) == List.filled_by(100, i => "updated v{i + 1}").join(", ")
+    expect checkpoint().at - started < 1000
+  })
+}

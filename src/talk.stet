@@ -5,7 +5,7 @@ import tasks
 import server/listener { Connection, EndReason }
 import ./catalog { Catalog }
 import ./hotel { Name }
-import ./protocol { Closing, ClosingReason, Reply, Request, Update, refusal }
+import ./protocol { Closing, ClosingReason, Input, Reply, Request, Update, refusal }
 import ./session { Session }
 
 const max_line_size = 16 << 10
@@ -32,7 +32,7 @@ pub const options: listener.Options = listener.Options {
 pub fn handle_connection(
   edit connection: Connection,
   newest: fn() -> Frozen<Catalog>,
-  save: fn(Update) -> Reply?,
+  save: fn([Update]) -> List<Reply>?,
 ) {
   var session = Session()
   loop {
@@ -44,11 +44,15 @@ pub fn handle_connection(
       _ = connection.wait_for(no_news, 0s, () => false)
     }
 
-    // A bad line closes the connection, since the client may be speaking some other protocol.
-    var output = ""
-    if read_requests(edit connection, edit session, edit output, save) is some(reason) {
-      return connection.send(output + closing_line(reason))
+    var output = "", held = List<Input>()
+    problem = read_requests(edit connection, edit session, edit output, edit held)
+    if not held.is_empty() {
+      outcomes = save_updates(held, save)
+      answer_held(edit session, held, outcomes, edit output)
     }
+
+    // A bad line closes the connection, since the client may be speaking some other protocol.
+    if problem is some(reason) { return connection.send(output + closing_line(reason)) }
 
     run_batch(edit session, newest(), edit output)
     if not output.is_empty() { connection.send_while_reading(output, max_unread_input) }
@@ -62,23 +66,44 @@ fn has_line(connection: Connection) -> Bool {
 }
 
 // Handles the lines that have arrived. At one that isn't a request, it stops and says what's wrong.
+// From the first update on it only adds them to `held`, since they have to wait for the disk.
 fn read_requests(
   edit connection: Connection,
   edit session: Session,
   edit output: Text,
-  save: fn(Update) -> Reply?,
+  edit held: List<Input>,
 ) -> ClosingReason? {
-  while has_line(connection) and output.size < batch_size {
+  var held_size = 0
+  while has_line(connection) and output.size + held_size < batch_size {
     line = connection.read_line(max_line_size) catch :too_long { return :line_too_long }
-    match take (protocol.parse(line) else return :bad_request) {
-      :request(request) => if answer(edit session, request) is some(reply) {
-        output.add(reply.line())
-      }
-      :update(update) => output.add(answer_update(update, save).line())
+    input = protocol.parse(line) else return :bad_request
+    if held.is_empty() and input is :request(request) {
+      if answer(edit session, request) is some(reply) { output.add(reply.line()) }
+    } else {
+      held.push(input)
+      held_size += line.size
     }
   }
 
   none
+}
+
+// Answers in the order sent. `outcomes` has a reply for each of the updates.
+fn answer_held(
+  edit session: Session,
+  take held: List<Input>,
+  take outcomes: List<Reply>,
+  edit output: Text,
+) {
+  var replies = Deque.of(outcomes)
+  for input in take held {
+    reply = match take input {
+      :request(request) => answer(edit session, request) else continue
+      :update(_) => replies.pop_front() else panic("each update has a reply")
+    }
+
+    output.add(reply.line())
+  }
 }
 
 // A shutdown takes no new searches, or a busy connection would never get to finish its open ones.
@@ -88,11 +113,13 @@ fn answer(edit session: Session, take request: Request) -> Reply? {
   session.handle(request)
 }
 
-// If the update may or may not have been saved, no reply would be true, so the connection ends.
-fn answer_update(update: Update, save: fn(Update) -> Reply?) -> Reply {
-  if listener.is_draining() { return shutting_down(update.id) }
+// Saves the updates together, so that a client can send them faster than the disk syncs. If they
+// may or may not have been saved, no reply would be true, so the connection ends.
+fn save_updates(held: [Input], save: fn([Update]) -> List<Reply>?) -> List<Reply> {
+  updates = held.filter_map(input => if input is :update(update) { some(update) } else { none })
+  if listener.is_draining() { return updates.map(update => shutting_down(update.id)) }
 
-  save(update) else fail EndReason.aborted
+  save(updates) else fail EndReason.aborted
 }
 
 fn shutting_down(id: Name) -> Reply { refusal(id, :shutting_down, "try another server") }
