@@ -20,6 +20,11 @@ fn with_server(file: Str, scenario: fn()) {
   scenarios.run(main, settings: arguments, files: [("hotels.json", file.bytes)], scenario)
 }
 
+fn with_updates(file: Str, scenario: fn()) {
+  words = arguments[..] + ["--updates", "updates"]
+  scenarios.run(main, settings: words, files: [("hotels.json", file.bytes)], scenario)
+}
+
 // Sends lines on the named connection, which stays open, and returns the lines that come back.
 fn send(connection: Str, lines: [Str]) -> List<Text> {
   reply = write_bytes(connection, lines.map(line => "{line}\n").join(""), 1s)
@@ -214,6 +219,53 @@ test "a server with no folder for updates refuses them" {
   with_server(hotels_at([10]), () => {
     expect describe(send("site", [update("u", 5), search("a")]))
       == ["u read_only", "a offer 20", "a settled", "a done"]
+  })
+}
+
+test "a connection's open search goes on while its update waits for the disk" {
+  with_updates(many_hotels(), () => {
+    beginning = begin("site", search("a") + "\n")
+    scenarios.set_disk_fault(:slow(2s))
+    replies = finish("site", beginning, update("u", 0) + "\n" + search("b") + "\n")
+    expect replies.size == many + 2 and replies.last_items(2) == ["a offer {2 * many}", "a done"]
+
+    wait(2s)
+    expect finish("site", "", "")[..2] == ["u updated 1", "b offer 0"]
+  })
+}
+
+test "an update neither waits for an open search nor changes what it says" {
+  with_updates(many_hotels(), () => {
+    beginning = begin("site", search("a") + "\n")
+
+    // The search prices this hotel last. It would be the cheapest after the update.
+    expect describe(send("manager", [update("u", 0)])) == ["u updated 1"]
+    lines =
+      (beginning + write_bytes("site", "", 1s).bytes().utf8_lossy()).lines().map(line => "{line}")
+    expect lines.count(line => line.contains(`"version":0,`)) == many + 1
+    expect describe(lines).last_items(2) == ["a offer {2 * many}", "a done"]
+    expect describe(send("site", [search("b")]))[..2] == ["b offer 0", "b settled"]
+  })
+}
+
+test "a shutdown answers an update that's being saved, and refuses a new one" {
+  with_updates(many_hotels(), () => {
+    beginning = begin("site", search("a") + "\n")
+    scenarios.set_disk_fault(:slow(400ms))
+    _ = begin("manager", update("early", 0) + "\n")
+    (_, replies) = tasks.all(
+      () => send_sigterm(),
+      () => {
+        wait(500ms)
+        finish("site", beginning, update("late", 7) + "\n")
+      },
+    )
+    expect replies.has("late shutting_down")
+    expect finish("manager", "", "") == ["early updated 1", "shutting_down"]
+
+    scenarios.set_disk_fault(:ok)
+    scenarios.start([])
+    expect send("again", [search("b")])[0].contains(`"version":1,"offer":{"hotel":"h0","price":0,`)
   })
 }
 

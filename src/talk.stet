@@ -32,7 +32,7 @@ pub const options: listener.Options = listener.Options {
 pub fn handle_connection(
   edit connection: Connection,
   newest: fn() -> Frozen<Catalog>,
-  save: fn([Update]) -> List<Reply>?,
+  save: concurrent fn([Update]) -> List<Reply>?,
 ) {
   var session = Session()
   loop {
@@ -47,7 +47,13 @@ pub fn handle_connection(
     var output = "", held = List<Input>()
     problem = read_requests(edit connection, edit session, edit output, edit held)
     if not held.is_empty() {
-      outcomes = save_updates(held, save)
+      outcomes = search_during(
+        edit connection,
+        edit session,
+        edit output,
+        newest,
+        () => save_updates(held, save),
+      )
       answer_held(edit session, held, outcomes, edit output)
     }
 
@@ -55,8 +61,7 @@ pub fn handle_connection(
     if problem is some(reason) { return connection.send(output + closing_line(reason)) }
 
     run_batch(edit session, newest(), edit output)
-    if not output.is_empty() { connection.send_while_reading(output, max_unread_input) }
-    if not tasks.yield_now() { fail EndReason.aborted }
+    send_batch(edit connection, output)
   }
 }
 
@@ -86,6 +91,37 @@ fn read_requests(
   }
 
   none
+}
+
+shared port Saving = Progress { finish, is_finished }
+type Progress { has_finished: Bool = false }
+
+fn Progress.finish(edit self) { @has_finished = true }
+
+fn Progress.is_finished(self) -> Bool { @has_finished }
+
+// Goes on with the open searches while `save` waits for the disk, and returns what that does.
+fn search_during(
+  edit connection: Connection,
+  edit session: Session,
+  edit output: Text,
+  newest: fn() -> Frozen<Catalog>,
+  save: concurrent fn() -> List<Reply> fails EndReason,
+) -> List<Reply> {
+  with Saving = Progress {} {
+    (_, outcomes) = tasks.all(
+      () => while not session.is_idle() and not Saving.is_finished() {
+        run_batch(edit session, newest(), edit output)
+        send_batch(edit connection, replace(edit output, ""))
+      },
+      () => {
+        replies = save()
+        Saving.finish()
+        replies
+      },
+    )
+    outcomes
+  }
 }
 
 // Answers in the order sent. `outcomes` has a reply for each of the updates.
@@ -136,6 +172,12 @@ fn run_batch(edit session: Session, newest: Catalog, edit output: Text) {
 
     if output.size >= batch_size or Clock.monotonic() >= deadline { return }
   }
+}
+
+// Sends the batch's replies, and gives other tasks their turn.
+fn send_batch(edit connection: Connection, output: Str) {
+  if not output.is_empty() { connection.send_while_reading(output, max_unread_input) }
+  if not tasks.yield_now() { fail EndReason.aborted }
 }
 
 fn closing_line(reason: ClosingReason) -> Text { Reply.closing(Closing { reason }).line() }
