@@ -25,9 +25,9 @@ fn main() {
   Options { listen: address, hotels: file, updates: kept_in } = cli.read<Options>("stay-quotes")
   if kept_in is some(folder) {
     with saved_state.Store = saved.database.open_in(folder.path()) {
-      saved.load(file.path())
+      rates = saved.Rates.load(file.path())
       saved.database.upkeep()
-        .run(() => serve(address, () => saved.newest(), updates => saved.save(updates)))
+        .run(() => serve(address, () => rates.newest(), updates => rates.save(updates)))
     }
   } else {
     hotels = Frozen.of(Catalog(catalog.File.read(file.path())))

@@ -31,10 +31,18 @@ pub State is saved_state.Stored {
 pub const database = saved_state.Database<State>.new()
 const only_row = 0
 
+pub type Rates {
+  file_digest: Text,
+
+  // The store takes no change at all if it starts on a full disk, so searches use this until it
+  // does. Otherwise it's none, so that the first version's memory can be freed.
+  fallback: Frozen<Catalog>?,
+}
+
 // ## Starting
 
 // Reads the file of hotels, and goes on from the updates that were saved.
-pub fn load(path: Path) {
+pub fn Rates.load(path: Path) -> Rates {
   digest = digest_of(path)
   file = File.read(path)
   if digest_of(path) != digest {
@@ -50,11 +58,12 @@ pub fn load(path: Path) {
   }
 
   hotels = Frozen.of(state.restore(file))
-  database.change(rules.no_caller(), (draft, tx) => {
-    tx.allow_when_full()
-    draft.file_digest = digest
-    draft.newest.put(only_row, hotels)
-  })
+  database.change(rules.no_caller(), (draft, _) => draft.newest.put(only_row, hotels)) catch e {
+    Log.line("updates can't be saved yet: {e}")
+    return Rates { file_digest: digest, fallback: hotels }
+  }
+
+  Rates { file_digest: digest, fallback: none }
 }
 
 fn digest_of(path: Path) -> Text {
@@ -75,18 +84,18 @@ fn State.restore(self, take file: File) -> Catalog {
 // ## Serving
 
 // It includes every update that has been answered, and none that a crash could undo.
-pub fn newest() -> Frozen<Catalog> { database.state().catalog() }
+pub fn Rates.newest(self) -> Frozen<Catalog> { @newest_in(database.state()) }
 
-fn State.catalog(self) -> Frozen<Catalog> {
-  @newest.get(only_row) else panic("load has been called")
+fn Rates.newest_in(self, state: State) -> Frozen<Catalog> {
+  state.newest.get(only_row) else @fallback else panic("load left the catalog in one or the other")
 }
 
 // Takes or refuses each update in turn, and returns their replies once they're on disk. It's none
 // if it isn't known whether they were saved.
-pub fn save(updates: [Update]) -> List<Reply>? {
+pub fn Rates.save(self, updates: [Update]) -> List<Reply>? {
   database.change(
     rules.no_caller(),
-    (state, _) => updates.map(update => state.apply(update)),
+    (state, _) => updates.map(update => @apply(edit state, update)),
   ) catch e {
     Log.line("couldn't save an update: {e}")
     if not e.had_no_effect() { return none }
@@ -94,19 +103,20 @@ pub fn save(updates: [Update]) -> List<Reply>? {
   }
 }
 
-fn State.apply(edit self, update: Update) -> Reply {
-  next = @catalog().updated(update.changes) catch BadChange { at, problem } {
+fn Rates.apply(self, edit state: State, update: Update) -> Reply {
+  next = @newest_in(state).updated(update.changes) catch BadChange { at, problem } {
     return refusal(update.id, :invalid, "\"changes[{at}]\": {explain(problem)}")
   }
 
   for change in update.changes {
     room = next.room(change.hotel, change.room) else panic("the room was just changed")
-    @rates.put((change.hotel, change.room), room.rates)
+    state.rates.put((change.hotel, change.room), room.rates)
   }
 
-  @version = next.version
-  @newest.put(only_row, Frozen.of(next))
-  :updated(Confirmation { id: update.id, version: @version })
+  state.file_digest = @file_digest
+  state.version = next.version
+  state.newest.put(only_row, Frozen.of(next))
+  :updated(Confirmation { id: update.id, version: state.version })
 }
 
 table explain(problem: Problem) -> Str {

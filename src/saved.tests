@@ -198,3 +198,83 @@ test "a slow disk keeps up with a hundred updates a second" {
     expect checkpoint().at - started < 1000
   })
 }
+
+// ## Failures and races
+
+test "an update that the disk has no room for is refused, and searches go on, even after a restart" {
+  with_server(() => {
+    expect send("site", [cheaper_twin()]) == "updated v1"
+    set_disk_fault(:full)
+    expect send("site", [twin_at(1), family()]) == "not_saved, {once_cheaper}"
+
+    kill()
+    scenarios.start([])
+    expect send("again", [family()]) == once_cheaper
+    set_disk_fault(:ok)
+    scenarios.wait(1m)
+    expect send("later", [twin_at(1)]) == "updated v2"
+  })
+}
+
+test "no search includes an update until it's on disk" {
+  with_server(() => {
+    set_disk_fault(:slow(5s))
+    expect send("manager", [cheaper_twin()]) == ""
+    expect send("site", [family()]) == at_first
+    scenarios.wait(5s)
+    expect send("manager", []) == "updated v1" and send("site", [family()]) == once_cheaper
+  })
+}
+
+// An update of both hotels for one night, which takes the night's number off their prices.
+fn mark(night: Int) -> Text {
+  day = "03-0{night}"
+  update([
+    change("alfama-inn", "double", day, day, "\"price\":{7000 - night}"),
+    twin(day, day, "\"price\":{6000 - night}"),
+  ])
+}
+
+// Returns which of the two marks a search's replies show. Half of a mark, or a version that doesn't
+// count the marks, fails the test.
+fn look(replies: [Reply]) -> List<Int> {
+  said = describe(replies.filter(reply => reply is not :updated(_)))
+  choices: List<List<Int>> = [[], [1], [2], [1, 2]]
+  choices.first_where(marks => {
+    (off, version) = (marks.sum(), "v{marks.size}")
+    said
+      == "alfama-inn {15200 - off} {version}, settled [alfama-inn] {version}, "
+        + "baixa-rooms {19500 - off} {version}, done"
+  }) else panic("no version says that: {said}")
+}
+
+fn alone() -> Text { search("03-01", "40") }
+
+test "updates from several connections get a version each, and a search sees whole ones" {
+  with_server(() => {
+    replies = simulate(only: [], () => tasks.map_index(3, i => {
+      write_lines("client-{i}", if i == 0 { [alone()] } else { [mark(i), alone()] })
+    }))
+
+    _ = look(replies[0])
+    expect look(replies[1]).has(1) and look(replies[2]).has(2)
+    expect [1, 2].map(i => describe(replies[i][..1])).sorted() == ["updated v1", "updated v2"]
+  })
+}
+
+test "whatever fails, an update that was taken stays, and one that was refused never shows" {
+  set_time_limit(120s)
+  with_server(() => {
+    answers = simulate(() => tasks.map_index(2, i => send("client-{i}", [mark(i + 1)])))
+    seen = look(write_lines("site", [alone()]))
+    power_loss()
+    scenarios.start([])
+    kept = look(write_lines("again", [alone()]))
+
+    expect seen.all(night => kept.has(night))
+    for i, answer in answers {
+      if answer.starts_with("updated") { expect seen.has(i + 1) }
+      if answer.contains("not_saved") or answer == "shutting_down" { expect not kept.has(i + 1) }
+    }
+  })
+}
