@@ -1,9 +1,13 @@
 // One change of an update, and what it does to a room's rates. It works on whole ranges, so a
 // change to a thousand years costs no more than the rates that it meets.
+part proofs/change
+
 import json { Json }
 import time { Date }
 import ./hotel { Cents, Name, Rate, RoomType }
 import ./stay { NightCount }
+import ./terms
+import ./vacancy
 
 // Sets the fields that it gives, on each night from `first` to `last`.
 pub data Change {
@@ -29,9 +33,13 @@ pub Change is Json { null_is_none = false }
 // Returns the room with its new rates. It's none if the range has a night with no rate, and the
 // change doesn't give both `price` and `available`.
 pub fn Change.applied_to(self, room: RoomType) -> RoomType? {
+  claim (result is not none) == terms.can_change(room, self)
+  claim if result is some(changed) { terms.is_room_after(self, room, changed) }
+
   before = room.rates.filter_map(rate => part_before(rate, @first))
   within = try @rates_in_range(room)
   after = room.rates.filter_map(rate => part_after(rate, @last))
+  proof parts_have_every_night(self, room, before, within, after)
   RoomType { ..room, rates: before + within + after }
 }
 
@@ -45,20 +53,38 @@ fn part_after(rate: Rate, day: Date) -> Rate? {
 
 // The new rates from `first` to `last`, with one for each old rate there and one for each gap.
 fn Change.rates_in_range(self, room: RoomType) -> List<Rate>? {
+  claim (result is not none) == terms.can_change(room, self)
+  claim if result is some(rates) { are_new_rates(self, room, rates, @last.day_number() + 1) }
+
+  proof vacancy.rates_are_in_order(room, room.rates.size)
+  proof one_rate_a_night(room)
   var rates = List<Rate>(), day = @first
-  for rate in room.rates {
+  for at, rate in room.rates {
+    invariant @first <= day <= @last and are_new_rates(self, room, rates, day.day_number())
+    invariant every i in 0..at { room.rates[i].last < day or room.rates[i].first > @last }
+    invariant day == @first or every i in at..room.rates.size { day <= room.rates[i].first }
+    invariant can_change_before(self, room, day.day_number())
+
     if rate.last < @first or rate.first > @last { continue }
     if day < rate.first {
-      rates.push(try @new_rate(day, day_before(rate.first)))
+      prove terms.rate_on(room, day) is none
+      gap = try @new_rate(day, day_before(rate.first))
+      proof one_more_rate(self, room, rates, gap)
+      rates.push(gap)
       day = rate.first
     }
 
-    rates.push(@set_on(Rate { ..rate, first: day, last: min(rate.last, @last) }))
+    changed = @set_on(Rate { ..rate, first: day, last: min(rate.last, @last) })
+    proof one_more_rate(self, room, rates, changed)
+    rates.push(changed)
     if rate.last >= @last { return rates }
     day = day_after(rate.last)
   }
 
-  rates.push(try @new_rate(day, @last))
+  prove terms.rate_on(room, day) is none
+  rest = try @new_rate(day, @last)
+  proof one_more_rate(self, room, rates, rest)
+  rates.push(rest)
   rates
 }
 
@@ -77,6 +103,14 @@ fn Change.set_on(self, rate: Rate) -> Rate {
   }
 }
 
-fn day_before(day: Date) -> Date { day.plus_days(-1) else panic("there's an earlier day") }
+fn day_before(day: Date) -> Date {
+  claim result.day_number() == day.day_number() - 1
 
-fn day_after(day: Date) -> Date { day.plus_days(1) else panic("there's a later day") }
+  day.plus_days(-1) else panic("there's an earlier day")
+}
+
+fn day_after(day: Date) -> Date {
+  claim result.day_number() == day.day_number() + 1
+
+  day.plus_days(1) else panic("there's a later day")
+}

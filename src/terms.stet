@@ -1,6 +1,7 @@
 // What a hotel will sell and for how much, as README.md states it. It's only for claims, and calls
 // none of the pricing code, so that a slip there can't be in here too.
 import time { Date }
+import ./change { Change }
 import ./hotel { Fee, Hotel, Name, Rate, RoomType }
 import ./stay { Stay }
 
@@ -120,4 +121,42 @@ pub spec fn fee_amount(fee: Fee, stay: Stay, room_count: Int) -> Int {
     :room_night => fee.amount * room_count * stay.nights.size
     :adult_night => fee.amount * stay.ages.count(age => age >= 18) * stay.nights.size
   }
+}
+
+// ## Changes
+
+// Whether the room has a rate for each night of the change, or the change gives enough for one.
+pub spec fn can_change(kind: RoomType, change: Change) -> Bool {
+  (change.price is not none and change.available is not none) or every day: Date {
+    if change.first <= day <= change.last { rate_on(kind, day) is not none }
+  }
+}
+
+// Whether a night's rate is what the change makes of the one that it had.
+pub spec fn is_night_after(change: Change, day: Date, before: Rate?, after: Rate?) -> Bool {
+  if change.first <= day <= change.last {
+    after is some(rate)
+      and rate.price == (change.price else before?.price)
+      and rate.available == (change.available else before?.available)
+      and rate.min_stay == (change.min_stay else before?.min_stay else 1)
+      and rate.no_arrival == (change.no_arrival else before?.no_arrival else false)
+      and rate.no_departure == (change.no_departure else before?.no_departure else false)
+  } else {
+    after?.price == before?.price
+      and after?.available == before?.available
+      and after?.min_stay == before?.min_stay
+      and after?.no_arrival == before?.no_arrival
+      and after?.no_departure == before?.no_departure
+  }
+}
+
+pub spec fn is_room_after(change: Change, before: RoomType, after: RoomType) -> Bool {
+  after.id == before.id
+    and after.sleeps == before.sleeps
+    and after.max_adults == before.max_adults
+    and after.included_adults == before.included_adults
+    and after.extra_adult == before.extra_adult
+    and every day: Date {
+      is_night_after(change, day, rate_on(before, day), rate_on(after, day))
+    }
 }

@@ -133,7 +133,7 @@ spec fn is_first_to_reach(room: RoomType, at: Int, day_number: Int) -> Bool {
   every i, rate in room.rates { (rate.last.day_number() < day_number) == (i < at) }
 }
 
-proof fn rates_are_in_order(room: RoomType, count: Int) {
+pub proof fn rates_are_in_order(room: RoomType, count: Int) {
   require 0 <= count <= room.rates.size
   claim every j in 0..count {
     every i in 0..j {
