@@ -5,6 +5,7 @@ import settings
 import unicode
 import ./change { Change }
 import ./hotel { Hotel, RoomType }
+import ./terms
 
 const dot_above: Char = '\u{307}'
 
@@ -48,38 +49,85 @@ pub data BadChange { at: Size, problem: Problem }
 
 // Returns the next version, which has all of the changes, in order.
 pub fn Catalog.updated(self, changes: [Change]) -> Catalog {
-  var by_city = copy @by_city
+  claim if succeeds { result.version == @version + 1 }
+
+  // **No hotel is lost or moved,** and one that no change names is as it was.
+  claim if succeeds { result.differs_only_in(self, changes) }
+
+  var next = Catalog { version: @version + 1, by_city: @by_city }
   for at, change in changes {
-    city = city_of(by_city, change.hotel) else fail BadChange { at, problem: :unknown_hotel }
-    for edit hotel in by_city[city] {
-      if hotel.id != change.hotel { continue }
-      var changed = copy hotel.value
-      change_room(edit changed, change) catch problem { fail BadChange { at, problem } }
-      hotel = Frozen.of(changed)
+    invariant next.version == @version + 1 and next.differs_only_in(self, changes)
+
+    next.apply(change) catch problem { fail BadChange { at, problem } }
+  }
+
+  next
+}
+
+fn Catalog.apply(edit self, change: Change) {
+  claim @version == old @version
+  claim if succeeds {
+    every key: Text {
+      terms.are_hotels_after(change, (old self).listed(key), @listed(key))
     }
   }
 
-  Catalog { version: @version + 1, by_city }
-}
+  var is_known = false
+  for _, edit hotels in @by_city {
+    invariant every key: Text {
+      if _rest.has(key) {
+        identical(@listed(key), (old self).listed(key))
+      } else {
+        terms.are_hotels_after(change, (old self).listed(key), @listed(key))
+      }
+    }
 
-fn city_of(by_city: Map<Text, List<Frozen<Hotel>>>, hotel_id: Str) -> Text? {
-  for city, hotels in by_city {
-    if hotels.any(each => each.id == hotel_id) { return city }
+    if change_among(edit hotels, change) { is_known = true }
   }
 
-  none
+  if not is_known { fail Problem.unknown_hotel }
 }
 
-fn change_room(edit hotel: Hotel, change: Change) {
+// Returns whether the change's hotel is one of these.
+fn change_among(edit hotels: List<Frozen<Hotel>>, change: Change) -> Bool {
+  claim if succeeds { terms.are_hotels_after(change, old hotels, hotels) }
+
+  var is_found = false
+  for at in 0..hotels.size {
+    invariant hotels.size == (old hotels).size
+      and terms.are_hotels_after(change, (old hotels)[..at], hotels[..at])
+    invariant every i in at..hotels.size { identical(hotels[i], (old hotels)[i]) }
+
+    if hotels[at].id == change.hotel {
+      hotels[at] = Frozen.of(with_change(hotels[at], change))
+      is_found = true
+    }
+  }
+
+  is_found
+}
+
+fn with_change(hotel: Hotel, change: Change) -> Hotel {
+  claim succeeds
+    == any room in hotel.rooms { room.id == change.room and terms.can_change(room, change) }
+  claim if succeeds { terms.is_hotel_after(change, hotel, result) }
+
   at = hotel.rooms.find_where(room => room.id == change.room) else fail Problem.unknown_room
-  hotel.rooms[at] = change.applied_to(hotel.rooms[at]) else fail Problem.no_rate
+  var changed = copy hotel
+  changed.rooms[at] = change.applied_to(hotel.rooms[at]) else fail Problem.no_rate
+  changed
 }
 
 pub fn Catalog.room(self, hotel_id: Str, room_id: Str) -> read RoomType? {
   from self
 
-  hotel = try @by_city[try city_of(@by_city, hotel_id)].first_where(each => each.id == hotel_id)
-  hotel.rooms.first_where(room => room.id == room_id)
+  for _, hotels in @by_city {
+    if hotels.first_where(each => each.id == hotel_id) is some(hotel) {
+      return hotel.rooms.first_where(room => room.id == room_id)
+    }
+  }
+
+  none
 }
 
 // Names that differ only in case have one key. `unicode.name_key` misses two ways of writing
@@ -96,4 +144,18 @@ fn city_key(city: Str) -> Text {
   }
 
   key
+}
+
+// ## For the claims alone
+
+spec fn Catalog.listed(self, key: Text) -> [Frozen<Hotel>] { @by_city.get(key) else [] }
+
+spec fn Catalog.differs_only_in(self, before: Catalog, changes: [Change]) -> Bool {
+  every key: Text {
+    @listed(key).size == before.listed(key).size and every at, hotel in before.listed(key) {
+      @listed(key)[at].id == hotel.id
+        and (@listed(key)[at].value == hotel.value
+          or any change in changes { change.hotel == hotel.id })
+    }
+  }
 }

@@ -83,7 +83,7 @@ fn State.restore(self, take file: File) -> Catalog {
 
 // ## Serving
 
-// It includes every update that has been answered, and none that a crash could undo.
+// It includes every update that has been answered, and none that's still being saved.
 pub fn Rates.newest(self) -> Frozen<Catalog> { @newest_in(database.state()) }
 
 fn Rates.newest_in(self, state: State) -> Frozen<Catalog> {
@@ -93,6 +93,11 @@ fn Rates.newest_in(self, state: State) -> Frozen<Catalog> {
 // Takes or refuses each update in turn, and returns their replies once they're on disk. It's none
 // if it isn't known whether they were saved.
 pub fn Rates.save(self, updates: [Update]) -> List<Reply>? {
+  // **Nobody is told `updated` before the store has synced.**
+  claim if result is some(replies) and replies.any(reply => reply is :updated(_)) {
+    saved_state.Database.change returned _
+  }
+
   database.change(
     rules.no_caller(),
     (state, _) => updates.map(update => @apply(edit state, update)),
@@ -104,6 +109,17 @@ pub fn Rates.save(self, updates: [Update]) -> List<Reply>? {
 }
 
 fn Rates.apply(self, edit state: State, update: Update) -> Reply {
+  // **A refused update changes nothing,** and one that's taken is the next version.
+  claim if result is :updated(taken) {
+    taken.id == update.id
+      and taken.version == @newest_in(old state).version + 1
+      and taken.version == @newest_in(state).version
+      and taken.version == state.version
+      and state.file_digest == @file_digest
+  } else {
+    result is :refused(refused) and refused.id == update.id and identical(state, old state)
+  }
+
   next = @newest_in(state).updated(update.changes) catch BadChange { at, problem } {
     return refusal(update.id, :invalid, "\"changes[{at}]\": {explain(problem)}")
   }

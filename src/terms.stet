@@ -160,3 +160,34 @@ pub spec fn is_room_after(change: Change, before: RoomType, after: RoomType) -> 
       is_night_after(change, day, rate_on(before, day), rate_on(after, day))
     }
 }
+
+// Whether the change has been made to the room that it names, and nothing else differs.
+pub spec fn is_hotel_after(change: Change, before: Hotel, after: Hotel) -> Bool {
+  after.id == before.id
+    and after.city == before.city
+    and after.child_charges == before.child_charges
+    and after.free_nights == before.free_nights
+    and after.fees == before.fees
+    and after.rooms.size == before.rooms.size
+    and every at, kind in before.rooms {
+      if kind.id == change.room {
+        is_room_after(change, kind, after.rooms[at])
+      } else {
+        after.rooms[at] == kind
+      }
+    }
+}
+
+pub spec fn are_hotels_after(
+  change: Change,
+  before: [Frozen<Hotel>],
+  after: [Frozen<Hotel>],
+) -> Bool {
+  after.size == before.size and every at, hotel in before {
+    if hotel.id == change.hotel {
+      is_hotel_after(change, hotel, after[at])
+    } else {
+      after[at].value == hotel.value
+    }
+  }
+}
