@@ -216,6 +216,15 @@ test "an update that the disk has no room for is refused, and searches go on, ev
   })
 }
 
+test "an update whose sync fails isn't answered, since it may have been saved" {
+  with_server(() => {
+    set_disk_fault(:error)
+    reply = write_bytes("site", cheaper_twin() + "\n", 1m)
+    expect reply.bytes().is_empty() and reply.is_closed()
+    expect send("other", [family()]) == at_first
+  })
+}
+
 test "no search includes an update until it's on disk" {
   with_server(() => {
     set_disk_fault(:slow(5s))
