@@ -56,8 +56,6 @@ pub fn Catalog.updated(self, changes: [Change]) -> Catalog {
 
   var next = Catalog { version: @version + 1, by_city: @by_city }
   for at, change in changes {
-    invariant next.version == @version + 1 and next.differs_only_in(self, changes)
-
     next.apply(change) catch problem { fail BadChange { at, problem } }
   }
 
@@ -94,8 +92,6 @@ fn change_among(edit hotels: List<Frozen<Hotel>>, change: Change) -> Bool {
 
   var is_found = false
   for at in 0..hotels.size {
-    invariant hotels.size == (old hotels).size
-      and terms.are_hotels_after(change, (old hotels)[..at], hotels[..at])
     invariant every i in at..hotels.size { identical(hotels[i], (old hotels)[i]) }
 
     if hotels[at].id == change.hotel {

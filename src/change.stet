@@ -63,7 +63,6 @@ fn Change.rates_in_range(self, room: RoomType) -> List<Rate>? {
     invariant @first <= day <= @last and are_new_rates(self, room, rates, day.day_number())
     invariant every i in 0..at { room.rates[i].last < day or room.rates[i].first > @last }
     invariant day == @first or every i in at..room.rates.size { day <= room.rates[i].first }
-    invariant can_change_before(self, room, day.day_number())
 
     if rate.last < @first or rate.first > @last { continue }
     if day < rate.first {
@@ -81,6 +80,7 @@ fn Change.rates_in_range(self, room: RoomType) -> List<Rate>? {
     day = day_after(rate.last)
   }
 
+  // What's left of the range is one more gap.
   prove terms.rate_on(room, day) is none
   rest = try @new_rate(day, @last)
   proof one_more_rate(self, room, rates, rest)

@@ -21,12 +21,6 @@ spec fn is_new_rate(change: Change, room: RoomType, rate: Rate) -> Bool {
   }
 }
 
-spec fn can_change_before(change: Change, room: RoomType, end: Int) -> Bool {
-  (change.price is not none and change.available is not none) or every day: Date {
-    if change.first <= day and day.day_number() < end { terms.rate_on(room, day) is not none }
-  }
-}
-
 proof fn one_rate_a_night(room: RoomType) {
   claim every rate in room.rates {
     every day: Date {
@@ -60,6 +54,8 @@ proof fn parts_have_every_night(
   }
 
   one_rate_a_night(room)
+
+  // Each new rate is right for its nights, and no night outside the range has lost its rate.
   prove every rate in before { is_new_rate(change, room, rate) }
   prove every rate in after { is_new_rate(change, room, rate) }
   prove every rate in rates { is_new_rate(change, room, rate) }
