@@ -46,3 +46,5 @@
 - After a restart with the same `--updates` folder, the rates and the version go on from where they were. An update that got no reply is there whole or not at all.
 - Once a folder holds an update, the server exits with 2 if any byte of the file has changed, even a space. The file's name and date don't count.
 - A second server on a folder that's in use exits with 3.
+- After a restart on a full disk, searches are served, and updates are refused as `not_saved` until there's room.
+- A running search keeps its version's rates in memory. So clients that read very slowly can hold many old copies of the hotels that have changed since.

@@ -1,8 +1,8 @@
 # Hotel stay quotes
-A TCP server that prices a stay at every hotel in a city. It divides the party among rooms, applies each hotel's restrictions and streams the full prices, starting with the hotels that could be cheapest. A notice says when the top results are settled, so that the caller can cancel the rest. One connection carries many searches at once.
+A TCP server that prices a stay at every hotel in a city. It divides the party among rooms, applies each hotel's restrictions and streams the full prices, starting with the hotels that could be cheapest. A notice says when the top results are settled, so that the caller can cancel the rest. One connection carries many searches at once, and rates can be changed while they go on.
 
     stet build
-    tmp/main --listen 127.0.0.1:7000 --hotels sample/hotels.json
+    tmp/main --listen 127.0.0.1:7000 --hotels sample/hotels.json --updates data
 
 Then, in bash in another terminal:
 
@@ -12,12 +12,12 @@ Then, in bash in another terminal:
 
 That prints these four lines, shortened here:
 
-    {"type":"offer","id":"s1","offer":{"hotel":"alfama-inn","price":28400,"rooms":[{"room":"family","guests":[0,1,2],"nights":[{"date":"2027-03-01","amount":13000,"free":false},…]}],"fees":[{"name":"city tax","amount":2400}]}}
-    {"type":"settled","id":"s1","top":[{"hotel":"alfama-inn","price":28400}],"unfinished":1}
-    {"type":"offer","id":"s1","offer":{"hotel":"baixa-rooms","price":39000,…}}
+    {"type":"offer","id":"s1","version":0,"offer":{"hotel":"alfama-inn","price":28400,"rooms":[{"room":"family","guests":[0,1,2],"nights":[{"date":"2027-03-01","amount":13000,"free":false},…]}],"fees":[{"name":"city tax","amount":2400}]}}
+    {"type":"settled","id":"s1","version":0,"top":[{"hotel":"alfama-inn","price":28400}],"unfinished":1}
+    {"type":"offer","id":"s1","version":0,"offer":{"hotel":"baixa-rooms","price":39000,…}}
     {"type":"done","id":"s1"}
 
-There's no sign-in or encryption, so listen only on a private network.
+**Anyone who can reach the port can change rates.** There's no sign-in or encryption, so listen only on a private network.
 
 ## The protocol
 Each message is one line of JSON, with a `type`, and ends in a newline. Amounts are whole numbers of the currency's smallest unit.
@@ -26,13 +26,15 @@ Each message is one line of JSON, with a `type`, and ends in a newline. Amounts 
 |-|-|
 | `search` | `id` is your name for it. `city` may be in any case. `check_in` is a date, and `nights` is 1 to 365. `guests` lists 1 to 50 ages, and at least one has to be an adult's, 18 or over. `top` is how many of the cheapest results to settle, and is 1 if it's left out. |
 | `cancel` | `id`. It's ignored if that search isn't open. |
+| `update` | `id`, which is only repeated in the reply, and one or more `changes`. See "Changing rates" below. |
 
 | Reply | Meaning |
 |-|-|
-| `offer` | One hotel's cheapest way to house the party. Each room lists its `guests`, by their positions in the request, and an amount for each night. |
-| `settled` | `top` lists the cheapest offers, all of which have been sent. None of the `unfinished` hotels can beat them, though one may tie. It comes once, before `done`, even if there are no offers. |
+| `offer` | One hotel's cheapest way to house the party. Each room lists its `guests`, by their positions in the request, and an amount for each night. `version` says which rates it came from. |
+| `settled` | `top` lists the cheapest offers, all of which have been sent. None of the `unfinished` hotels can beat them, though one may tie. It comes once, before `done`, even if there are no offers, and has the same `version` as they do. |
 | `done`, `canceled` | The search's last message. Its `id` can then be used again. Offers that were already on their way still arrive before `canceled`. |
-| `refused` | The request wasn't taken, and no open search is affected. `reason` is `invalid`, `duplicate_id`, `busy` (10,000 searches are open on this connection) or `shutting_down`, and `message` says more. |
+| `updated` | The update would now survive a crash, and its rates are `version`. |
+| `refused` | The request wasn't taken, and no open search or rate is affected. `reason` is `invalid`, `duplicate_id`, `busy` (10,000 searches are open on this connection), `shutting_down`, `read_only` (an update without `--updates`) or `not_saved` (an update that couldn't be saved, as on a full disk), and `message` says more. |
 | `closing` | The connection is ending, with any open searches. `reason` is `bad_request` (a line that isn't JSON with an `id` of 1 to 200 bytes), `line_too_long` (over 16 KiB), `idle` (60 s), `full` or `shutting_down`. |
 
 Replies to different searches are interleaved, and each has its search's `id`.
@@ -46,10 +48,24 @@ sample/hotels.json shows every field but `included_adults`. The server won't sta
 - **`free_nights`** make every `nth` night of a stay free, with its extra adults and children, if that night is in the range. They're in order and don't overlap.
 - **`fees`** are charged `per` `stay`, `room`, `room_night` or `adult_night`, on free nights too. A hotel has at most 20.
 
+## Changing rates
+    {"type":"update","id":"u1","changes":[{"hotel":"baixa-rooms","room":"twin","first":"2027-03-01","last":"2027-03-02","price":3000}]}
+    {"type":"updated","id":"u1","version":1}
+
+A change names a hotel, one of its rooms and a range of nights. It sets at least one of `price`, `available`, `min_stay`, `no_arrival` and `no_departure` on each of those nights, with the file's meanings and limits, and leaves the rest as it was. A night with no rate needs both `price` and `available`. An update's changes are made in order, and all are taken or none is. A refusal names the one at fault, as `changes[1]`.
+
+The file's rates are version 0, and each update that's taken adds one. A search is priced from one version from start to end. That includes every update that had been answered when the search was sent, and every one taken before it on its own connection.
+
+`--updates FOLDER` says where updates are kept, and the folder is made if it's missing. After a restart the rates and the version go on from where they were, and an update that got no reply is there whole or not at all. Only one server can use a folder. The file of hotels is never written, and anything but rates still takes a new one. **Start a new file with an empty folder,** or the server exits with 2, so that old updates can't overwrite fresher rates.
+
 ## How it works
 A search first finds each hotel's *floor*, a price that it can't go below, without dividing the party (src/floor.stet). It then prices the hotels from the lowest floor up, and is settled once the next floor is no less than the last of the top prices (src/search.stet). A knapsack finds each hotel's cheapest rooms (src/planner.stet).
 
 With 500 hotels of six room types, a typical search was settled in 2 to 6 ms and done in 6 to 12 ms, depending on whether rates change weekly or nightly. Fifty guests for a year took under half a second. A connection is served by one core, so open several to use more.
+
+An update copies the hotels that it changes, and shares the rest with the version before (src/catalog.stet). A search keeps the hotels that it started with. The folder holds the latest rates of each room that has had a change (src/saved.stet).
+
+With 400 nightly rates for each of those rooms, a small update was answered in about 1.5 ms, and a search took 7 ms alone or 8 ms beside 100 updates a second. Memory leveled off at 200 MB once every room had been changed, from 100 MB. Each change writes about 13 KB to disk. **Send updates without waiting for each reply,** since those that arrive together are saved together. With every core saturated by searches, a client that waited got only 50 a second through, and one that didn't kept up with 100.
 
 ## What's proved
 src/terms.stet says which bookings a hotel would take and what each costs, following "The file of hotels" above. It calls none of the pricing code, and the claims about offers are measured against it, for any hotels and any party.
@@ -71,6 +87,14 @@ src/terms.stet says which bookings a hotel would take and what each costs, follo
 - No running search is passed over: at most 127 others have a turn before its next one, whatever else is sent.
 - A request, a start or a turn changes only the search that it's about. In its turn, a search says what it would say alone, under its own id.
 - After `done` or `canceled`, an id gets no offer, notice or last message until it's used for a new search.
+- A search keeps the hotels of the version that it started with, and its offers and its notice name that version.
+
+**An update**
+- A change sets just the fields that it gives, on just the nights in its range, of just the room that it names. A night that had no rate gets the file's defaults for the rest.
+- A change to a known hotel is turned down just if the room is unknown, or if a night has no rate and the change lacks `price` or `available`.
+- An update that's taken adds one to the version. It loses no hotel, and those that it doesn't name are as they were.
+- An update that's refused for one of its changes leaves the rates, the version and what's saved as they were.
+- `updated` is only the answer once the store has reported the update as saved. The store itself is a library, and is trusted.
 
 **Where the proofs stop.** They begin with the hotels and the request once those are decoded, and end with a reply before it's encoded. They're about calls that return, so they don't rule out a panic, such as an overflow, which would drop the connection. They don't say how long a turn takes, or that a floor is high enough for an early notice.
 
@@ -80,5 +104,7 @@ src/terms.stet says which bookings a hotel would take and what each costs, follo
 - Which spellings of a city count as the same.
 - Reading the file and requests, refusing those with a missing field or a value out of range, and writing replies. test/run.py compares the built server's offers with the file that it read.
 - All that touches the socket (src/talk.stet): passing requests and replies on in order, slow clients, a full server, closing and shutting down.
+- That an update's changes are all made, in order, that an unknown hotel is refused, and that a connection's updates are answered in order.
+- That a search starts with the newest version, and that a restart brings back the same rates and notices a changed file. Those tests include kills, power failures, a full or failing disk, and clients that act at once. test/updates.py tries the built server at full size, and watches its memory.
 - That the notice comes early, and that a short search ends before a long one that's running beside it.
 - That pricing doesn't panic. Offers are compared with a model that tries every division, for up to five guests, and with a second model for up to fifty.
