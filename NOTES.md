@@ -37,14 +37,12 @@
 - A client that reads none of its replies for 60 s is reset, with no `closing`.
 - With STET_UNKNOWN_KEYS=warn, an unknown field in the file is only logged, so a misspelled restriction isn't applied.
 - After SIGTERM, open searches have about 3 s to finish. A connection that still has one is then reset.
-- Rates come from the file, which is version 0, and then from updates. Each update that's taken adds one to the version, even if it changes no value.
-- An update's changes are applied in order, and all are taken or none is. One sets only the fields that it gives, on only the nights in its range. A night with no rate needs `price` and `available`.
+- An update that changes no value is a new version too.
 - A connection's updates are applied and answered in the order sent. An update never cancels a search or waits for one to finish.
 - A search takes the newest version when it starts to run. So one that waits in line may include updates that were sent after it.
 - An update that breaks a rule by itself, such as with a negative price, is `invalid` even during a shutdown or without `--updates`. Only a server that could take it looks for its hotels, rooms and nights.
 - A field of a change can't be `null`, just as in the file. An update has to fit in a line of 16 KiB, like any request.
-- After a restart with the same `--updates` folder, the rates and the version go on from where they were. An update that got no reply is there whole or not at all.
 - Once a folder holds an update, the server exits with 2 if any byte of the file has changed, even a space. The file's name and date don't count.
-- A second server on a folder that's in use exits with 3.
+- A second server on a folder that's in use exits with 3. One whose shutdown cuts a save short, as on a stalled disk, may exit with 143.
 - After a restart on a full disk, searches are served, and updates are refused as `not_saved` until there's room.
 - A running search keeps its version's rates in memory. So clients that read very slowly can hold many old copies of the hotels that have changed since.
