@@ -1,10 +1,10 @@
 # Notes
 
 ## Open questions about the spec
-- **What if the disk can't take an update?** The ticket has no reason for that. If nothing was saved, as when the disk or memory is full, the update is refused as `not_saved`. If the server can't tell, it drops the connection with no reply, since a refusal might be untrue.
+None.
 
 ## Rules that must always hold
-1. An offer has a bed for each of my guests on each of my nights, exactly once.
+1. An offer has a bed for each of my guests on each of my nights, exactly once. A cot is the bed of the child in it.
 2. No child is in a room without an adult.
 3. The nightly amounts and the fees add up to the price that I'm shown.
 4. Once I'm told that the top results are settled, they're the cheapest, and nothing cheaper follows.
@@ -14,6 +14,8 @@
 8. All that a search tells me comes from the one version that it names, and never from half of an update.
 9. Once I'm told `updated`, every search that I send includes that update, even after a crash.
 10. A refused update changes nothing.
+11. A child in a cot never makes my party need more rooms or larger ones.
+12. A hotel without `cots_under` gives every guest a bed, so cots change none of its rooms or prices.
 
 ## Other rules that a user would notice
 - The free night is every Nth night of the stay, such as the 4th and the 8th, and not the cheapest.
@@ -21,8 +23,11 @@
 - A hotel makes one offer, with its cheapest division of the party. So the top results are all different hotels.
 - There's no sign-in. Anyone who can reach the port may search and change rates.
 - Of two divisions at one price, the one with fewer rooms is offered. Otherwise the cheapest wins, even if it puts a couple in two singles.
-- A party keeps the same rooms for the whole stay. Adults and children fill them in the order that they were listed.
-- A child of any age takes a bed.
+- A party keeps the same rooms for the whole stay. Adults, children in beds and children in cots each fill them in the order that they were listed, and a room lists its guests in those three groups.
+- A child who is younger than the hotel's `cots_under` always sleeps in a cot, even beside an empty bed, and doesn't count toward `sleeps`. Any other child takes a bed.
+- `cots_under` is 0 to 5, and 0 if it's left out. Only the file sets it.
+- Any room takes any number of cots. A cot is free, but its child pays the child charge for their age.
+- Each room of an offer gives its `cots`, and no room has two more than another. If they don't divide evenly, the first rooms have one more.
 - Of two offers at one price, the one that was sent first ranks higher. Hotels with equal floors are priced in the file's order.
 - Spaces around a city's name don't count. Nor does the dot on an i or an accent on a Greek letter, since those change with the case. Other accents do, so "Sao Paulo" isn't São Paulo.
 - An unknown city isn't an error. Its search is settled with no results.
@@ -37,6 +42,7 @@
 - A client that reads none of its replies for 60 s is reset, with no `closing`.
 - With STET_UNKNOWN_KEYS=warn, an unknown field in the file is only logged, so a misspelled restriction isn't applied.
 - After SIGTERM, open searches have about 3 s to finish. A connection that still has one is then reset.
+- If the disk can't take an update and nothing was saved, as when the disk or memory is full, the update is refused as `not_saved`. If the server can't tell, it drops the connection with no reply, since a refusal might be untrue.
 - An update that changes no value is a new version too.
 - A connection's updates are applied and answered in the order sent. An update never cancels a search or waits for one to finish.
 - A search takes the newest version when it starts to run. So one that waits in line may include updates that were sent after it.
