@@ -8,7 +8,7 @@ const good = """
         \{"first": "2027-03-01", "last": "2027-03-05", "price": 9000, "available": 3},
         \{"first": "2027-03-06", "last": "2027-03-09", "price": 9500, "available": 3}]},
       \{"id": "single", "sleeps": 1, "rates": []}]},
-    \{"id": "ribeira", "city": "Porto", "rooms": [],
+    \{"id": "ribeira", "city": "Porto", "rooms": [], "cots_under": 5,
       "child_charges": [\{"from_age": 2, "price": 500}, \{"from_age": 12, "price": 900}],
       "free_nights": [
         \{"nth": 4, "first": "2027-01-01", "last": "2027-01-31"},
@@ -106,6 +106,13 @@ test "a file that's ambiguous or out of range is refused" {
   expect complaint("06-01", "01-31").contains("free-night")
   expect complaint(`"nth": 4`, `"nth": 1`).contains("nth")
   expect complaint("adult_night", "week").contains("per")
+}
+
+test "`cots_under` is an age from 0 to 5, and is 0 if it's left out" {
+  expect json.decode_strict<File>(good).hotels.map(each => each.cots_under) == [0, 5, 0]
+  expect complaint(`under": 5`, `under": 0`) == "it was accepted"
+  bad = each("-1", "6", "null", "1.5", "true", `"2"`)
+  expect complaint(`under": 5`, `under": ` + bad).contains("cots_under")
 }
 
 // ## Updates

@@ -33,6 +33,9 @@ pub data RoomType {
   where every i in 1..rates.size { rates[i - 1].last < rates[i].first },
     "has rates that overlap or are out of order"
 
+// A child who is younger than this sleeps in a cot, so at 0 none does.
+pub type CotAge = Int where 0 <= it <= 5
+
 pub type ChildAge = Int where 0 <= it < 18
 
 // What a child pays for a night, from this age until the next charge's.
@@ -54,6 +57,7 @@ pub data Hotel is Json {
   id: Name,
   city: Name,
   rooms: List<RoomType>,
+  cots_under: CotAge = 0,
   child_charges: List<ChildCharge> = [],
   free_nights: List<FreeNights> = [],
   fees: Fees = [],

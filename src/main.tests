@@ -299,3 +299,24 @@ test "the server doesn't start with a bad file of hotels" {
     expect since.exit_codes() == [2]
   })
 }
+
+// ## Cots
+
+const ria_house = `{"hotels":[{"id":"ria-house","city":"Faro","cots_under":2,"rooms":[`
+  + `{"id":"single","sleeps":1,"rates":[`
+  + `{"first":"2027-03-01","last":"2027-03-31","price":5000,"available":2}]},`
+  + `{"id":"double","sleeps":2,"rates":[`
+  + `{"first":"2027-03-01","last":"2027-03-31","price":8000,"available":2}]},`
+  + `{"id":"family","sleeps":4,"max_adults":2,"rates":[`
+  + `{"first":"2027-03-01","last":"2027-03-31","price":14000,"available":1}]}],`
+  + `"child_charges":[{"from_age":1,"price":500},{"from_age":2,"price":1500}],`
+  + `"fees":[{"name":"cleaning","amount":1000,"per":"room"}]}]}`
+
+test "a bad `cots_under` stops the server from starting" {
+  file = ria_house.replace(`"cots_under":2`, `"cots_under":` + each("-1", "6", "null"))
+  scenarios.run(main, autostart: false, files: [("hotels.json", file.bytes)], () => {
+    since = checkpoint()
+    scenarios.start(arguments.map(word => "{word}"))
+    expect since.exit_codes() == [2] and since.was_logged("cots_under")
+  })
+}

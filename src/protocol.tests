@@ -74,6 +74,7 @@ test "a change that breaks a rule is named by its position" {
     (":70", `:70,"min_stay":366`),
     (":70", `:70,"no_arrival":1`),
     (":70", `:70,"sleeps":3`),
+    (":70", `:70,"cots_under":2`),
     (":70", `:70,"price":80`),
     ("03-06", "03-04"),
     ("03-06", "03-32"),

@@ -165,6 +165,7 @@ pub spec fn is_room_after(change: Change, before: RoomType, after: RoomType) -> 
 pub spec fn is_hotel_after(change: Change, before: Hotel, after: Hotel) -> Bool {
   after.id == before.id
     and after.city == before.city
+    and after.cots_under == before.cots_under
     and after.child_charges == before.child_charges
     and after.free_nights == before.free_nights
     and after.fees == before.fees
