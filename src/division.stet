@@ -23,30 +23,36 @@ pub fn cheapest(tariff: Tariff) -> List<Placement>? {
 
   proof every_division_has_a_plan(tariff)
   plan = try planner.cheapest_rooms(tariff)
-  rooms = place_guests(tariff.stay, plan)
+  rooms = place_guests(tariff, plan)
   proof a_plan_gives_sound_rooms(tariff, plan, rooms)
   if not check(tariff, rooms) { panic("the planner's rooms don't suit the party") }
   proof price_follows_the_plan(tariff, plan, rooms)
   rooms
 }
 
-// Fills the rooms in order, with the adults and the children in the order that they were listed.
-fn place_guests(stay: Stay, plan: [PlannedRoom]) -> List<Placement> {
-  proved require plan.sum(room => room.adults) == stay.adult_count()
-  proved require plan.sum(room => room.children) == stay.ages.size - stay.adult_count()
-  claim is_planned_as(stay, plan, result)
-  claim is_permutation(result.flat_map(room => room.guests), range_list(0, stay.ages.size))
+// Fills the rooms in order. The adults, the children in beds and the babies in cots each go in the
+// order that they were listed.
+fn place_guests(tariff: Tariff, plan: [PlannedRoom]) -> List<Placement> {
+  proved require plan.sum(room => room.adults) == tariff.stay.adult_count()
+  proved require plan.sum(room => room.children) == tariff.beds_needed() - tariff.stay.adult_count()
+  claim is_planned_as(tariff.stay, plan, result)
+  claim is_permutation(result.flat_map(room => room.guests), range_list(0, tariff.stay.ages.size))
 
+  stay = tariff.stay
   everyone: List<Size> = List.filled_by(stay.ages.size, guest => guest)
   adults = everyone.filter(guest => is_adult(stay.ages[guest]))
-  children = everyone.filter(guest => not is_adult(stay.ages[guest]))
+  babies = everyone.filter(guest => tariff.is_in_cot(stay.ages[guest]))
+  children = everyone.filter(
+    guest => not is_adult(stay.ages[guest]) and not tariff.is_in_cot(stay.ages[guest])
+  )
 
   prove everyone == range_list(0, stay.ages.size)
   prove is_permutation(adults + children, everyone)
   proof adults_by_position(stay, stay.ages.size)
   prove adults.size == stay.adult_count()
 
-  var rooms = List<Placement>(), adults_left = adults[..], children_left = children[..]
+  var rooms = List<Placement>()
+  var adults_left = adults[..], children_left = children[..], babies_left = babies[..]
   for at, room in plan {
     invariant is_planned_as(stay, plan[..at], rooms)
     invariant is_permutation(
@@ -58,12 +64,15 @@ fn place_guests(stay: Stay, plan: [PlannedRoom]) -> List<Placement> {
     invariant every guest in adults_left { stay.ages.get(guest) is some(age) and age >= 18 }
     invariant every guest in children_left { stay.ages.get(guest) is some(age) and age < 18 }
 
-    guests = adults_left[..room.adults] + children_left[..room.children]
+    // Each room takes its share of the cots that are left, rounded up, which spreads them evenly.
+    cots = babies_left.size.ceil_div(plan.size - at)
+    guests = adults_left[..room.adults] + children_left[..room.children] + babies_left[..cots]
     proof count_the_adults(stay, adults_left[..room.adults], children_left[..room.children])
     proof nobody_is_lost(rooms.flat_map(each => each.guests), adults_left, children_left, room)
     rooms.push(Placement { vacancy: room.vacancy, guests })
     adults_left = adults_left[room.adults..]
     children_left = children_left[room.children..]
+    babies_left = babies_left[cots..]
   }
 
   // Everyone has been placed.
@@ -82,7 +91,7 @@ pub spec fn is_allowed(tariff: Tariff, rooms: [Placement], room: Placement) -> B
   ages = tariff.stay.ages
   tariff.vacancies.get(room.vacancy) is some(vacancy)
     and (every guest in room.guests { guest < ages.size })
-    and room.guests.size <= vacancy.room.sleeps
+    and terms.beds_for(tariff.hotel, tariff.stay, room.guests) <= vacancy.room.sleeps
     and 1 <= terms.adults_among(tariff.stay, room.guests) <= vacancy.room.max_adults
     and rooms.count(other => other.vacancy == room.vacancy) <= vacancy.available
 }
@@ -144,7 +153,7 @@ fn check_room(tariff: Tariff, rooms: [Placement], room: Placement) -> Bool {
   ages = tariff.stay.ages
   vacancy = tariff.vacancies.get(room.vacancy) else return false
   room.guests.all(guest => guest < ages.size)
-    and room.guests.size <= vacancy.room.sleeps
+    and room.guests.count(guest => not tariff.is_in_cot(ages[guest])) <= vacancy.room.sleeps
     and 1 <= room.guests.count(guest => is_adult(ages[guest])) <= vacancy.room.max_adults
     and rooms.count(other => other.vacancy == room.vacancy) <= vacancy.available
 }

@@ -35,3 +35,29 @@ test "the check turns down each kind of bad division" {
   expect not passes([double([0, 1]), Placement { vacancy: 2, guests: [2, 3] }])
   expect not check(Tariff(inn(), march(1, 1, [40, 38, 20])), [family([0, 1, 2])])  // three adults
 }
+
+// ## Cots
+
+fn with_cots() -> Hotel { Hotel { ..inn(), cots_under: 2 } }
+
+test "the cots are spread evenly, however the beds are filled" {
+  expect try cheapest(Tariff(with_cots(), march(1, 1, [0, 1, 40, 0, 38, 7])))
+    == [double([2, 0, 1]), double([4, 5, 3])]
+}
+
+test "any number of cots is spread over any number of rooms" {
+  (adults, cots) = (each(1..=7), each(0..=15))
+  singles = Hotel { ..hotel_with([room("single", 1, 10)]), cots_under: 1 }
+  trip = march(1, 1, List.filled_by(adults + cots, i => if i < cots { 0 } else { 40 }))
+  sizes = (try cheapest(Tariff(singles, trip))).map(room => room.guests.size)
+  expect sizes.size == adults and (try sizes.max()) - (try sizes.min()) <= 1
+}
+
+test "the check lets only a child in a cot go beyond a room's beds, and never alone" {
+  trip = march(1, 1, [40, 38, 1, 2])
+  inn_with_cots = with_cots()
+  tariff = Tariff(inn_with_cots, trip)
+  expect check(tariff, [double([0, 3, 2]), double([1])])
+  expect not check(tariff, [double([0, 1, 2, 3])])
+  expect not check(tariff, [family([0, 1, 3]), double([2])])
+}

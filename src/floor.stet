@@ -21,9 +21,9 @@ pub fn of(tariff: Tariff) -> Int? {
   claim if result is some(amount) { terms.costs_at_least(tariff.hotel, tariff.stay, amount) }
 
   best = try find_extremes(tariff)
-  guests = tariff.stay.ages.size
-  fewest_rooms = guests.ceil_div(best.beds)
-  amount = max(fewest_rooms * best.room_price, guests * best.bed_price)
+  beds = tariff.beds_needed()
+  fewest_rooms = beds.ceil_div(best.beds)
+  amount = max(fewest_rooms * best.room_price, beds * best.bed_price)
     + tariff.paid_nights() * tariff.stay.ages.sum(age => tariff.child_charge(age))
     + tariff.fee_total(fewest_rooms)
 

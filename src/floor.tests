@@ -18,6 +18,18 @@ test "the floor is the very price, where there's little choice of rooms" {
   expect of(Tariff(inn, march(31, 2, [40]))) is none
 }
 
+test "a child in a cot adds only their charge to the floor" {
+  inn = Hotel {
+    ..hotel_with([room("double", 2, 100)]),
+    cots_under: 2,
+    child_charges: [ChildCharge { from_age: 1, price: 5 }],
+    fees: [Fee { name: "cleaning", amount: 9, per: :room }],
+  }
+
+  expect of(Tariff(inn, march(1, 1, [40, 38, 0, 1]))) == 100 + 5 + 9
+  expect of(Tariff(inn, march(1, 1, [40, 38, 2]))) == 200 + 5 + 18
+}
+
 test "the model finds no booking below the floor" (seed: u64) {
   var rng = random.new(seed)
   inn = model.random_hotel(edit rng, "inn")

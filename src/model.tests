@@ -3,8 +3,8 @@
 import random { Rng }
 import time { Date }
 import ./hotel {
-  Beds, Cents, ChildAge, ChildCharge, Fee, FeeBasis, FreeNights, Hotel, Interval, Name, Rate,
-  RoomType,
+  Beds, Cents, ChildAge, ChildCharge, CotAge, Fee, FeeBasis, FreeNights, Hotel, Interval, Name,
+  Rate, RoomType,
 }
 import ./samples { day_in_march, march }
 import ./stay { Age, NightCount, Stay }
@@ -31,7 +31,8 @@ pub fn amounts(inn: Hotel, trip: Stay, room: Booked, count: Int) -> List<Int>? {
   kind = inn.rooms[room.kind]
   ages = room.guests.map(guest => trip.ages[guest])
   adults = ages.count(age => age >= 18)
-  if adults == 0 or adults > kind.max_adults or ages.size > kind.sleeps { return none }
+  in_beds = ages.count(age => age >= inn.cots_under)
+  if adults == 0 or adults > kind.max_adults or in_beds > kind.sleeps { return none }
   if rate_of(kind, trip.check_in)?.no_arrival else false { return none }
   if rate_of(kind, trip.check_out)?.no_departure else false { return none }
 
@@ -91,14 +92,14 @@ pub fn best_booking(inn: Hotel, trip: Stay, rooms: List<Booked> = []) -> (Int, I
 
 // ## Large parties
 // There are too many divisions to try. So this keeps the best booking for the first so many adults
-// and children, and tries each way to put the next ones in one more room.
+// and children, and tries each way to put the next ones in one more room. The cots go in last.
 
 data Partial { price: Int, rooms: List<Booked> }
 
 pub fn best_large_booking(inn: Hotel, trip: Stay) -> (Int, Int)? {
   everyone: List<Size> = List.filled_by(trip.ages.size, guest => guest)
   adults = everyone.filter(guest => trip.ages[guest] >= 18)
-  children = everyone.filter(guest => trip.ages[guest] < 18)
+  children = everyone.filter(guest => inn.cots_under <= trip.ages[guest] < 18)
   no_rooms = try price_of(inn, trip, [])
 
   var best = Map.of_pairs([((0, 0), Partial { price: 0, rooms: [] })])
@@ -129,7 +130,8 @@ pub fn best_large_booking(inn: Hotel, trip: Stay) -> (Int, Int)? {
     }
   }
 
-  rooms = (try best.get((adults.size, children.size))).rooms
+  var rooms = copy (try best.get((adults.size, children.size))).rooms
+  rooms[0].guests.append(everyone.filter(guest => trip.ages[guest] < inn.cots_under))
   (price_of(inn, trip, rooms) else panic("the model's own booking isn't sold"), rooms.size)
 }
 
@@ -184,12 +186,16 @@ pub fn random_hotel(edit rng: Rng, id: Name) -> Hotel {
     Fee { name: "f{i}", amount: Cents(rng.below(9)), per: FeeBasis.all[rng.below(4)] }
   })
 
+  if rng.below(3) > 0 { inn.cots_under = CotAge(1 + rng.below(5)) }
   inn
 }
 
-// Up to five guests, since the model's work grows quickly.
+// Up to five guests, since the model's work grows quickly. Many are about the age for a cot.
 pub fn random_stay(edit rng: Rng) -> Stay {
-  var ages: List<Age> = List.filled_by(rng.below(5), _ => Age(rng.below(30)))
+  var ages: List<Age> = List.filled_by(rng.below(5), _ => {
+    Age(rng.below(if rng.below(3) == 0 { 6 } else { 30 }))
+  })
+
   ages.insert(rng.below(ages.size + 1), 18)
   march(1 + rng.below(7), NightCount(1 + rng.below(6)), ages)
 }

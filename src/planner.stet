@@ -1,5 +1,5 @@
 // Finds the cheapest rooms for a party. A child pays the same in any room, so only the numbers of
-// adults and children matter here.
+// adults and children matter here. Any room takes cots, so the children in them are left out.
 //
 // It's a knapsack. The rooms are considered one at a time, and a table keeps the least that those
 // so far would cost for each number of adults and of children.
@@ -73,7 +73,7 @@ fn Table.add_room(edit self, sleeps: Size, prices: [Int]) -> List<u8> {
 pub spec fn suits(tariff: Tariff, plan: [PlannedRoom]) -> Bool {
   can_be_had(tariff, plan)
     and plan.sum(room => room.adults) == tariff.stay.adult_count()
-    and plan.sum(room => room.children) == tariff.stay.ages.size - tariff.stay.adult_count()
+    and plan.sum(room => room.children) == tariff.beds_needed() - tariff.stay.adult_count()
 }
 
 pub spec fn can_be_had(tariff: Tariff, plan: [PlannedRoom]) -> Bool {
@@ -115,7 +115,7 @@ pub fn cheapest_rooms(tariff: Tariff) -> List<PlannedRoom>? {
   }
 
   adults = tariff.stay.adult_count()
-  children = tariff.stay.ages.size - adults
+  children = tariff.beds_needed() - adults
   paid_nights = tariff.paid_nights()
   fees_per_room = tariff.fee_total(1) - tariff.fee_total(0)
 

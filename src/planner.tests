@@ -56,3 +56,10 @@ test "the largest party is planned" {
   rooms = try plan(inn, List.filled_by(50, i => if i < 25 { 40 } else { 9 }))
   expect rooms.count(each => each.starts_with("triple")) == 16 and rooms.size == 17
 }
+
+test "a child in a cot takes no bed, until they reach the hotel's age" {
+  inn = Hotel { ..hotel_with([room("double", 2, 100), room("triple", 3, 150)]), cots_under: 2 }
+  expect try plan(inn, [40, 38, 0, 1, 1]) == ["double 2+0"]
+  expect try plan(inn, [40, 38, 0, 2]) == ["triple 2+1"]
+  expect try plan(Hotel { ..inn, cots_under: 0 }, [40, 38, 0]) == ["triple 2+1"]
+}

@@ -2,10 +2,11 @@ import random
 import ./hotel { Cents, Name, RoomType }
 import ./model
 import ./samples { hotel_with, march, room }
+import ./stay { Party }
 
 // Runs a search to its end, and describes what it says.
-fn story(hotels: [Hotel], wanted: TopCount) -> Text {
-  var search = Search(hotels.map(each => Frozen.of(each)), march(1, 1, [40, 38]), wanted)
+fn story(hotels: [Hotel], wanted: TopCount, ages: Party = [40, 38]) -> Text {
+  var search = Search(hotels.map(each => Frozen.of(each)), march(1, 1, ages), wanted)
   var words = List<Text>()
   loop {
     words.push(match search.next() {
@@ -37,6 +38,15 @@ test "the notice waits for a hotel that could still win" {
 test "the notice doesn't wait for a hotel that could only tie" {
   expect story([inn("a", 100, extra: 50), inn("b", 150)], 1) == "a=150 [a]+1 b=150"
   expect story([inn("a", 100, extra: 50), inn("b", 120, extra: 30)], 1) == "a=150 b=150 [a]+0"
+}
+
+test "a hotel that wins by its cot is priced before the notice" {
+  rooms: List<RoomType> = [room("double", 2, 100)]
+  hotels = [
+    hotel_with([room("triple", 3, 150)], "a"),
+    Hotel { ..hotel_with(rooms, "b"), cots_under: 1 },
+  ]
+  expect story(hotels, 1, [40, 38, 0]) == "b=100 [b]+1 a=150"
 }
 
 test "a search with no offers is settled too" {

@@ -32,6 +32,19 @@ fn is_free_night(hotel: Hotel, stay: Stay, night: Size) -> Bool {
 
 pub fn Tariff.paid_nights(self) -> Size { @is_free.count(is_free => not is_free) }
 
+pub fn Tariff.is_in_cot(self, age: Age) -> Bool {
+  claim result == (age < @hotel.cots_under)
+
+  age < @hotel.cots_under
+}
+
+// How many of the party count toward their rooms' `sleeps`.
+pub fn Tariff.beds_needed(self) -> Size {
+  claim result == @stay.ages.count(age => age >= @hotel.cots_under)
+
+  @stay.ages.count(age => not @is_in_cot(age))
+}
+
 // The price of a room for the whole stay, before extra adults, children and fees.
 pub fn Tariff.base_price(self, vacancy: Vacancy) -> Int {
   claim result == @exact_base(vacancy, vacancy.prices.size)

@@ -19,13 +19,22 @@ pub spec fn accepts(hotel: Hotel, stay: Stay, booking: [Booked]) -> Bool {
 
 pub spec fn accepts_room(hotel: Hotel, stay: Stay, booking: [Booked], booked: Booked) -> Bool {
   type_named(hotel, booked.room) is some(kind)
-    and booked.guests.size <= kind.sleeps
+    and beds_for(hotel, stay, booked.guests) <= kind.sleeps
     and 1 <= adults_among(stay, booked.guests) <= kind.max_adults
     and sells(kind, stay, booking.count(other => other.room == booked.room))
 }
 
 pub spec fn adults_among(stay: Stay, guests: [Size]) -> Int {
   guests.count(guest => stay.ages.get(guest) is some(age) and age >= 18)
+}
+
+pub spec fn cots_for(hotel: Hotel, stay: Stay, guests: [Size]) -> Int {
+  guests.count(guest => stay.ages.get(guest) is some(age) and age < hotel.cots_under)
+}
+
+// Everyone who isn't in a cot takes one of the room's beds.
+pub spec fn beds_for(hotel: Hotel, stay: Stay, guests: [Size]) -> Int {
+  guests.size - cots_for(hotel, stay, guests)
 }
 
 pub spec fn rate_on(kind: RoomType, day: Date) -> Rate? {
