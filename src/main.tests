@@ -46,7 +46,7 @@ test "a search gets a full price from each hotel in its city" {
   with_server(hotels_at([9000]), () => {
     expect send("site", [search("a", city: "LISBON")]) == [
       `{"type":"offer","id":"a","version":0,"offer":{"hotel":"h0","price":18000,"rooms":[`
-        + `{"room":"double","guests":[0,1],"nights":[`
+        + `{"room":"double","guests":[0,1],"cots":0,"nights":[`
         + `{"date":"2027-03-01","amount":9000,"free":false},`
         + `{"date":"2027-03-02","amount":9000,"free":false}]}],"fees":[]}}`,
       `{"type":"settled","id":"a","version":0,"top":[{"hotel":"h0","price":18000}],"unfinished":0}`,
@@ -311,6 +311,39 @@ const ria_house = `{"hotels":[{"id":"ria-house","city":"Faro","cots_under":2,"ro
   + `{"first":"2027-03-01","last":"2027-03-31","price":14000,"available":1}]}],`
   + `"child_charges":[{"from_age":1,"price":500},{"from_age":2,"price":1500}],`
   + `"fees":[{"name":"cleaning","amount":1000,"per":"room"}]}]}`
+
+// Describes the one offer in Faro, with each room's guests, cots and nightly amounts.
+fn in_faro(guests: Str, connection: Str = "site") -> Text {
+  lines = send(connection, [search("a", city: "Faro", guests)])
+  expect describe(lines)[1..] == ["a settled", "a done"]
+  some(:offer(made)) = json.try_decode<Reply>(lines[0]) else panic("that's not an offer")
+  rooms = made.offer.rooms.map(each => {
+    "{each.room} {each.guests} {each.cots} {each.nights.map(night => night.amount)}"
+  })
+
+  "v{made.version} {made.offer.price}: {rooms.join(", ")}"
+}
+
+test "babies sleep in cots, before and after an update and a restart" {
+  with_updates(ria_house, () => {
+    expect in_faro("40,38,0") == "v0 17000: double [0, 1, 2] 1 [8000, 8000]"
+    expect in_faro("40,38,1") == "v0 18000: double [0, 1, 2] 1 [8500, 8500]"
+    expect in_faro("40,38,2") == "v0 31000: single [0] 0 [5000, 5000], double [1, 2] 0 [9500, 9500]"
+    expect in_faro("30,0,0") == "v0 11000: single [0, 1, 2] 2 [5000, 5000]"
+    expect in_faro("40,38,0,35,33,1")
+      == "v0 35000: double [0, 1, 2] 1 [8000, 8000], double [3, 4, 5] 1 [8500, 8500]"
+
+    sell_out = `{"type":"update","id":"u","changes":[{"hotel":"ria-house","room":"double",`
+      + `"first":"2027-03-02","last":"2027-03-02","available":0}]}`
+    expect describe(send("site", [sell_out])) == ["u updated 1"]
+    in_singles = "v1 22000: single [0, 2] 1 [5000, 5000], single [1] 0 [5000, 5000]"
+    expect in_faro("40,38,0") == in_singles
+
+    scenarios.kill()
+    scenarios.start([])
+    expect in_faro("40,38,0", "again") == in_singles
+  })
+}
 
 test "a bad `cots_under` stops the server from starting" {
   file = ria_house.replace(`"cots_under":2`, `"cots_under":` + each("-1", "6", "null"))

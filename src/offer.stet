@@ -10,7 +10,7 @@ import ./terms
 
 // The amount covers the room, its extra adults and its children.
 pub data Night { date: Date, amount: Int, free: Bool }
-pub data Room { room: Name, guests: List<Size>, nights: List<Night> }
+pub data Room { room: Name, guests: List<Size>, cots: Size, nights: List<Night> }
 pub data Charge { name: Name, amount: Int }
 
 pub type Offer {
@@ -178,5 +178,6 @@ fn price_room(tariff: Tariff, placement: Placement) -> Room {
     nights.push(Night { date, amount: if free { 0 } else { vacancy.prices[i] + supplement }, free })
   }
 
-  Room { room: vacancy.room.id, guests: placement.guests, nights }
+  cots = placement.guests.count(guest => tariff.is_in_cot(ages[guest]))
+  Room { room: vacancy.room.id, guests: placement.guests, cots, nights }
 }

@@ -73,6 +73,8 @@ fn compare_with(best: (Int, Int)?, inn: Hotel, trip: Stay) -> Size {
   expect model.price_of(inn, trip, booked) == offer.price
   for at, each in offer.rooms {
     expect model.amounts(inn, trip, booked[at], 1) == each.nights.map(night => night.amount)
+    expect each.cots == each.guests.count(guest => trip.ages[guest] < inn.cots_under)
+    expect offer.rooms.all(other => other.cots < each.cots + 2)
   }
 
   offer.rooms.size
@@ -108,4 +110,19 @@ test "the large parties get no offer, a few rooms and many, each often" {
   expect room_counts.count(rooms => rooms == 0) >= 10
   expect room_counts.count(rooms => 1 <= rooms <= 5) >= 10
   expect room_counts.count(rooms => rooms > 5) >= 10
+}
+
+// The type of each room, and how many beds are taken in it.
+fn rooms_for(inn: Hotel, trip: Stay) -> List<(Text, Int)>? {
+  offer = try cheapest(Tariff(inn, trip))
+  offer.rooms.map(each => ("{each.room}", each.guests.size - each.cots))
+}
+
+test "a party gets the same rooms with its children in cots as without them" (seed: u64) {
+  var rng = random.new(seed)
+  inn = model.random_large_hotel(edit rng, "inn")
+  trip = model.random_large_stay(edit rng)
+  others = trip.ages.filter(age => age >= inn.cots_under)
+  expect rooms_for(inn, trip)
+    == rooms_for(inn, Stay(trip.check_in, stay.NightCount(trip.nights.size), others))
 }

@@ -160,6 +160,16 @@ test "a day of updates, searches and restarts" {
   })
 }
 
+test "the sample hotels have no cots, so a baby takes a bed there" {
+  with_server(() => {
+    replies = write_lines("site", [search("03-01", "40,38,0")])
+    expect describe(replies) == at_first.replace("28400", "26400")
+    for reply in replies {
+      if reply is :offer(made) { expect made.offer.rooms.all(each => each.cots == 0) }
+    }
+  })
+}
+
 test "a folder that has taken no update suits a new file, and is then tied to that one" {
   with_server(() => {
     expect send("site", [update([twin("04-01", "04-01", `"price":1`)])]) == "invalid"
