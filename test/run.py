@@ -36,7 +36,7 @@ def make_hotel(rng, name, city):
         ]
         rooms.append({"id": f"r{kind}", "sleeps": sleeps, "extra_adult": 1500, "rates": rates})
     return {
-        "id": name, "city": city, "rooms": rooms,
+        "id": name, "city": city, "rooms": rooms, "cots_under": level % 6,
         "child_charges": [{"from_age": 3, "price": rng.randrange(2000)}],
         "free_nights": [{"nth": rng.randrange(3, 8), "first": day(0), "last": day(200)}],
         "fees": [{"name": "tax", "amount": 200, "per": "adult_night"},
@@ -97,6 +97,7 @@ def check_offer(offer, asked):
     ages, rooms = asked["guests"], offer["rooms"]
     first = date.fromisoformat(asked["check_in"])
     nights = [str(first + timedelta(i)) for i in range(asked["nights"])]
+    assert max(room["cots"] for room in rooms) - min(room["cots"] for room in rooms) <= 1
     assert sorted(guest for room in rooms for guest in room["guests"]) == list(range(len(ages)))
     for room in rooms:
         assert any(ages[guest] >= 18 for guest in room["guests"])
@@ -117,7 +118,8 @@ def check_against_file(offer, asked):
         adults = sum(ages[guest] >= 18 for guest in room["guests"])
         children = sum(child["from_age"] <= ages[guest] < 18 for guest in room["guests"])
         supplement = max(adults - 2, 0) * kind["extra_adult"] + children * child["price"]
-        assert len(room["guests"]) <= kind["sleeps"]
+        assert room["cots"] == sum(ages[guest] < hotel["cots_under"] for guest in room["guests"])
+        assert len(room["guests"]) - room["cots"] <= kind["sleeps"]
         for i, night in enumerate(room["nights"]):
             rate = kind["rates"][(start + i) // 7]
             is_free = (i + 1) % deal["nth"] == 0 and night["date"] <= deal["last"]
@@ -178,6 +180,14 @@ def the_largest_party_for_the_longest_stay():
     assert len(prices["big"]) == HOTELS
 
 
+def the_most_cots():
+    """One adult can only take 49 babies where they all have cots."""
+    nursery, mixed = [40] + [0] * 49, [40] * 20 + list(range(6)) * 5
+    prices = Client().run([search("nursery", nursery, 365), search("mixed", mixed, 365)])
+    assert len(prices["nursery"]) == sum(FILE[f"h{i}"]["cots_under"] > 0 for i in range(HOTELS))
+    assert len(prices["mixed"]) == HOTELS
+
+
 def a_full_server_says_so_and_serves_the_clients_that_it_has():
     """It needs a server with little memory, which has room for few clients."""
     clients = []
@@ -222,6 +232,7 @@ def main():
             new_searches_dont_hold_up_an_old_one,
             the_most_open_searches,
             the_largest_party_for_the_longest_stay,
+            the_most_cots,
         ]:
             started = time.monotonic()
             trial()
