@@ -13,7 +13,7 @@ pub data Placement { vacancy: Size, guests: List<Size> }
 
 // Returns none if the hotel can't take the party.
 pub fn cheapest(tariff: Tariff) -> List<Placement>? {
-  claim if result is some(rooms) { is_sound(tariff, rooms) }
+  claim if result is some(rooms) { is_sound(tariff, rooms) and is_even(tariff, rooms) }
   claim every rival: List<Placement> {
     if is_sound(tariff, rival) { result is some(rooms) and is_as_good(tariff, rooms, rival) }
   }
@@ -35,7 +35,7 @@ pub fn cheapest(tariff: Tariff) -> List<Placement>? {
 fn place_guests(tariff: Tariff, plan: [PlannedRoom]) -> List<Placement> {
   proved require plan.sum(room => room.adults) == tariff.stay.adult_count()
   proved require plan.sum(room => room.children) == tariff.beds_needed() - tariff.stay.adult_count()
-  claim is_planned_as(tariff.stay, plan, result)
+  claim is_planned_as(tariff, plan, result) and is_even(tariff, result)
   claim is_permutation(result.flat_map(room => room.guests), range_list(0, tariff.stay.ages.size))
 
   stay = tariff.stay
@@ -47,28 +47,55 @@ fn place_guests(tariff: Tariff, plan: [PlannedRoom]) -> List<Placement> {
   )
 
   prove everyone == range_list(0, stay.ages.size)
-  prove is_permutation(adults + children, everyone)
-  proof adults_by_position(stay, stay.ages.size)
+  prove is_permutation(adults + children + babies, everyone)
+  proof counts_by_position(tariff, stay.ages.size)
   prove adults.size == stay.adult_count()
+  prove babies.size == stay.ages.size - tariff.beds_needed()
+  prove plan.size >= 1
+  spec fewest = babies.size / plan.size
 
   var rooms = List<Placement>()
   var adults_left = adults[..], children_left = children[..], babies_left = babies[..]
   for at, room in plan {
-    invariant is_planned_as(stay, plan[..at], rooms)
+    invariant is_planned_as(tariff, plan[..at], rooms)
     invariant is_permutation(
-      rooms.flat_map(each => each.guests) + adults_left + children_left,
+      rooms.flat_map(each => each.guests) + adults_left + children_left + babies_left,
       everyone,
     )
     invariant adults_left.size == plan[at..].sum(each => each.adults)
     invariant children_left.size == plan[at..].sum(each => each.children)
     invariant every guest in adults_left { stay.ages.get(guest) is some(age) and age >= 18 }
-    invariant every guest in children_left { stay.ages.get(guest) is some(age) and age < 18 }
+    invariant every guest in children_left {
+      stay.ages.get(guest) is some(age) and tariff.hotel.cots_under <= age < 18
+    }
+
+    invariant every guest in babies_left {
+      stay.ages.get(guest) is some(age) and age < tariff.hotel.cots_under
+    }
+
+    invariant fewest * (plan.size - at) <= babies_left.size <= (fewest + 1) * (plan.size - at)
+    invariant every each in rooms {
+      fewest <= terms.cots_for(tariff.hotel, stay, each.guests) <= fewest + 1
+    }
 
     // Each room takes its share of the cots that are left, rounded up, which spreads them evenly.
     cots = babies_left.size.ceil_div(plan.size - at)
     guests = adults_left[..room.adults] + children_left[..room.children] + babies_left[..cots]
-    proof count_the_adults(stay, adults_left[..room.adults], children_left[..room.children])
-    proof nobody_is_lost(rooms.flat_map(each => each.guests), adults_left, children_left, room)
+    proof a_share_keeps_it_even(fewest, plan.size - at, babies_left.size, cots)
+    proof count_the_guests(
+      tariff,
+      adults_left[..room.adults],
+      children_left[..room.children],
+      babies_left[..cots],
+    )
+    proof nobody_is_lost(
+      rooms.flat_map(each => each.guests),
+      adults_left,
+      children_left,
+      babies_left,
+      room,
+      cots,
+    )
     rooms.push(Placement { vacancy: room.vacancy, guests })
     adults_left = adults_left[room.adults..]
     children_left = children_left[room.children..]
@@ -76,8 +103,8 @@ fn place_guests(tariff: Tariff, plan: [PlannedRoom]) -> List<Placement> {
   }
 
   // Everyone has been placed.
-  prove adults_left.size == 0 and children_left.size == 0
-  prove rooms.flat_map(each => each.guests) + adults_left + children_left
+  prove adults_left.size == 0 and children_left.size == 0 and babies_left.size == 0
+  prove rooms.flat_map(each => each.guests) + adults_left + children_left + babies_left
     == rooms.flat_map(each => each.guests)
   rooms
 }
@@ -94,6 +121,15 @@ pub spec fn is_allowed(tariff: Tariff, rooms: [Placement], room: Placement) -> B
     and terms.beds_for(tariff.hotel, tariff.stay, room.guests) <= vacancy.room.sleeps
     and 1 <= terms.adults_among(tariff.stay, room.guests) <= vacancy.room.max_adults
     and rooms.count(other => other.vacancy == room.vacancy) <= vacancy.available
+}
+
+pub spec fn is_even(tariff: Tariff, rooms: [Placement]) -> Bool {
+  every room in rooms {
+    every other in rooms {
+      terms.cots_for(tariff.hotel, tariff.stay, room.guests)
+        <= terms.cots_for(tariff.hotel, tariff.stay, other.guests) + 1
+    }
+  }
 }
 
 pub spec fn is_as_good(tariff: Tariff, rooms: [Placement], rival: [Placement]) -> Bool {

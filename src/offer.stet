@@ -72,6 +72,15 @@ pub spec fn are_right_fees(charges: [Charge], hotel: Hotel, stay: Stay, room_cou
   }
 }
 
+// **Each room's `cots` counts its children who are young enough,** and no room has two more than
+// another.
+pub spec fn has_right_cots(rooms: [Room], hotel: Hotel, stay: Stay) -> Bool {
+  every room in rooms {
+    room.cots == terms.cots_for(hotel, stay, room.guests)
+      and every other in rooms { room.cots < other.cots + 2 }
+  }
+}
+
 // **A hotel that can take the party makes an offer, and no booking there is cheaper.** Nor is one
 // at the same price in fewer rooms.
 pub spec fn is_cheapest(answer: Offer?, hotel: Hotel, stay: Stay) -> Bool {
@@ -89,6 +98,7 @@ pub fn cheapest(tariff: Tariff) -> Offer? {
   claim if result is some(offer) { covers(offer, tariff.stay) }
   claim if result is some(offer) { is_sold_by(offer, tariff.hotel, tariff.stay) }
   claim if result is some(offer) { is_priced_by(offer, tariff.hotel, tariff.stay) }
+  claim if result is some(offer) { has_right_cots(offer.rooms, tariff.hotel, tariff.stay) }
   claim is_cheapest(result, tariff.hotel, tariff.stay)
   claim if result is some(offer) { floor.of(tariff) is some(least) and least <= offer.price }
 
@@ -120,13 +130,14 @@ fn list_fees(tariff: Tariff, room_count: Size) -> List<Charge> {
 }
 
 fn price_rooms(tariff: Tariff, placements: [Placement]) -> List<Room> {
-  proved require division.is_sound(tariff, placements)
+  proved require division.is_sound(tariff, placements) and division.is_even(tariff, placements)
   claim result.flat_map(room => room.guests) == placements.flat_map(room => room.guests)
   claim every room in result {
     has_adult(room, tariff.stay) and has_every_night(room, tariff.stay)
   }
 
   claim result.size == placements.size
+  claim has_right_cots(result, tariff.hotel, tariff.stay)
   claim division.is_booked_as(tariff, placements, booking_of(result))
   claim every room in result { has_right_amounts(room, tariff.hotel, tariff.stay) }
   claim result.sum(room => room.nights.sum(night => night.amount))
@@ -143,6 +154,7 @@ fn price_rooms(tariff: Tariff, placements: [Placement]) -> List<Room> {
 fn price_room(tariff: Tariff, placement: Placement) -> Room {
   claim result.guests == placement.guests and has_every_night(result, tariff.stay)
   claim tariff.vacancies.get(placement.vacancy)?.room.id == result.room
+  claim result.cots == terms.cots_for(tariff.hotel, tariff.stay, placement.guests)
   claim has_right_amounts(result, tariff.hotel, tariff.stay)
   claim result.nights.sum(night => night.amount)
     == terms.room_price(tariff.hotel, tariff.stay, booked_as(result))

@@ -87,6 +87,7 @@ pub spec fn is_answer_of(hotel: Hotel, stay: Stay, event: Event) -> Bool {
   if event is :offer(made) {
     offer.is_sold_by(made, hotel, stay)
       and offer.is_priced_by(made, hotel, stay)
+      and offer.has_right_cots(made.rooms, hotel, stay)
       and offer.is_cheapest(made, hotel, stay)
   } else {
     not terms.can_take(hotel, stay)

@@ -23,6 +23,7 @@ pub type Stay {
   // The nights are the days from check-in up to the one before check-out, each once and in order.
   claim @nights.size == @check_out.day_number() - @check_in.day_number() and @nights.size >= 1
   claim every i, night in @nights { night.day_number() == @check_in.day_number() + i }
+  claim @ages.count(age => age >= 18) >= 1
 
 pub type InvalidStay = no_adult | too_late
 

@@ -32,11 +32,7 @@ fn is_free_night(hotel: Hotel, stay: Stay, night: Size) -> Bool {
 
 pub fn Tariff.paid_nights(self) -> Size { @is_free.count(is_free => not is_free) }
 
-pub fn Tariff.is_in_cot(self, age: Age) -> Bool {
-  claim result == (age < @hotel.cots_under)
-
-  age < @hotel.cots_under
-}
+pub fn Tariff.is_in_cot(self, age: Age) -> Bool { age < @hotel.cots_under }
 
 // How many of the party count toward their rooms' `sleeps`.
 pub fn Tariff.beds_needed(self) -> Size {

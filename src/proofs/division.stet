@@ -104,11 +104,12 @@ proof fn counts_agree(tariff: Tariff, rooms: [Placement], booking: [Booked], at:
 
 // ## Plans and divisions
 
-spec fn is_planned_as(stay: Stay, plan: [PlannedRoom], rooms: [Placement]) -> Bool {
+spec fn is_planned_as(tariff: Tariff, plan: [PlannedRoom], rooms: [Placement]) -> Bool {
   plan.size == rooms.size and every i, room in rooms {
     plan[i].vacancy == room.vacancy
-      and plan[i].adults == terms.adults_among(stay, room.guests)
-      and plan[i].adults + plan[i].children == room.guests.size
+      and plan[i].adults == terms.adults_among(tariff.stay, room.guests)
+      and plan[i].adults + plan[i].children
+        == terms.beds_for(tariff.hotel, tariff.stay, room.guests)
   }
 }
 
@@ -126,13 +127,14 @@ proof fn each_room_adds_the_same_fees(tariff: Tariff, room_count: Int) {
 }
 
 proof fn add_up(tariff: Tariff, plan: [PlannedRoom], rooms: [Placement]) {
-  require is_planned_as(tariff.stay, plan, rooms)
+  require is_planned_as(tariff, plan, rooms)
   require every room in rooms { room.vacancy < tariff.vacancies.size }
 
   spec guests = rooms.flat_map(room => room.guests)
 
   claim plan.sum(room => room.adults) == terms.adults_among(tariff.stay, guests)
-  claim plan.sum(room => room.adults) + plan.sum(room => room.children) == guests.size
+  claim plan.sum(room => room.adults) + plan.sum(room => room.children)
+    == terms.beds_for(tariff.hotel, tariff.stay, guests)
   claim every at in 0..tariff.vacancies.size {
     plan.count(room => room.vacancy == at) == rooms.count(room => room.vacancy == at)
   }
@@ -152,32 +154,59 @@ proof fn add_up(tariff: Tariff, plan: [PlannedRoom], rooms: [Placement]) {
   }
 }
 
-proof fn count_the_adults(stay: Stay, adults: [Size], children: [Size]) {
-  require every guest in adults { stay.ages.get(guest) is some(age) and age >= 18 }
-  require every guest in children { stay.ages.get(guest) is some(age) and age < 18 }
-  claim terms.adults_among(stay, adults + children) == adults.size
+proof fn count_the_guests(tariff: Tariff, adults: [Size], children: [Size], babies: [Size]) {
+  spec ages = tariff.stay.ages
+  spec cots_under = tariff.hotel.cots_under
+
+  require every guest in adults { ages.get(guest) is some(age) and age >= 18 }
+  require every guest in children { ages.get(guest) is some(age) and cots_under <= age < 18 }
+  require every guest in babies { ages.get(guest) is some(age) and age < cots_under }
+
+  claim terms.adults_among(tariff.stay, adults + children + babies) == adults.size
+  claim terms.cots_for(tariff.hotel, tariff.stay, adults + children + babies) == babies.size
 }
 
-proof fn nobody_is_lost(placed: [Size], adults: [Size], children: [Size], room: PlannedRoom) {
-  require room.adults <= adults.size, room.children <= children.size
+// If each of the rooms can have `fewest` cots or one more, so can those after the first.
+proof fn a_share_keeps_it_even(fewest: Int, rooms: Int, cots: Int, share: Int) {
+  require rooms >= 1, fewest >= 0, fewest * rooms <= cots <= (fewest + 1) * rooms
+  require share == cots.ceil_div(rooms)
+  claim fewest <= share <= fewest + 1
+  claim fewest * (rooms - 1) <= cots - share <= (fewest + 1) * (rooms - 1)
+}
 
-  spec guests = adults[..room.adults] + children[..room.children]
+proof fn nobody_is_lost(
+  placed: [Size],
+  adults: [Size],
+  children: [Size],
+  babies: [Size],
+  room: PlannedRoom,
+  cots: Size,
+) {
+  require room.adults <= adults.size, room.children <= children.size, cots <= babies.size
+
+  spec guests = adults[..room.adults] + children[..room.children] + babies[..cots]
   claim is_permutation(
-    placed + guests + adults[room.adults..] + children[room.children..],
-    placed + adults + children,
+    placed + guests + adults[room.adults..] + children[room.children..] + babies[cots..],
+    placed + adults + children + babies,
   )
 }
 
-proof fn adults_by_position(stay: Stay, count: Int) {
-  require 0 <= count <= stay.ages.size
-  claim range_list(0, count).count(guest => stay.ages.get(guest) is some(age) and age >= 18)
-    == stay.ages[..count].count(age => age >= 18)
+pub proof fn counts_by_position(tariff: Tariff, count: Int) {
+  spec ages = tariff.stay.ages
 
-  if count > 0 { adults_by_position(stay, count - 1) }
+  require 0 <= count <= ages.size
+
+  claim range_list(0, count).count(guest => ages.get(guest) is some(age) and age >= 18)
+    == ages[..count].count(age => age >= 18)
+  claim range_list(0, count)
+      .count(guest => ages.get(guest) is some(age) and age < tariff.hotel.cots_under)
+    == count - ages[..count].count(age => age >= tariff.hotel.cots_under)
+
+  if count > 0 { counts_by_position(tariff, count - 1) }
 }
 
 proof fn price_follows_the_plan(tariff: Tariff, plan: [PlannedRoom], rooms: [Placement]) {
-  require is_planned_as(tariff.stay, plan, rooms), is_sound(tariff, rooms)
+  require is_planned_as(tariff, plan, rooms), is_sound(tariff, rooms)
   claim planner.suits(tariff, plan)
   claim price_of(tariff, rooms) == planner.cost_of(tariff, plan) + common_price(tariff)
 
@@ -188,10 +217,11 @@ proof fn price_follows_the_plan(tariff: Tariff, plan: [PlannedRoom], rooms: [Pla
   }
 }
 
-spec fn plan_of(stay: Stay, rooms: [Placement]) -> [PlannedRoom] {
+spec fn plan_of(tariff: Tariff, rooms: [Placement]) -> [PlannedRoom] {
   rooms.map(room => {
-    adults = Size.of(terms.adults_among(stay, room.guests)) else 0
-    PlannedRoom { vacancy: room.vacancy, adults, children: room.guests.size - adults }
+    adults = Size.of(terms.adults_among(tariff.stay, room.guests)) else 0
+    children = Size.of(terms.beds_for(tariff.hotel, tariff.stay, room.guests) - adults) else 0
+    PlannedRoom { vacancy: room.vacancy, adults, children }
   })
 }
 
@@ -205,7 +235,7 @@ proof fn every_division_has_a_plan(tariff: Tariff) {
       }
     }
   } by {
-    price_follows_the_plan(tariff, plan_of(tariff.stay, rooms), rooms)
+    price_follows_the_plan(tariff, plan_of(tariff, rooms), rooms)
   }
 }
 
@@ -213,7 +243,7 @@ proof fn a_plan_gives_sound_rooms(tariff: Tariff, plan: [PlannedRoom], rooms: [P
   spec guests = rooms.flat_map(room => room.guests)
   spec party_size = tariff.stay.ages.size
 
-  require is_planned_as(tariff.stay, plan, rooms), planner.suits(tariff, plan)
+  require is_planned_as(tariff, plan, rooms), planner.suits(tariff, plan)
   require is_permutation(guests, range_list(0, party_size))
 
   claim is_sound(tariff, rooms)

@@ -19,9 +19,10 @@ spec fn are_extremes(tariff: Tariff, best: Extremes) -> Bool {
 }
 
 spec fn is_bounded(tariff: Tariff, room: Placement, best: Extremes) -> Bool {
+  beds = terms.beds_for(tariff.hotel, tariff.stay, room.guests)
   base_of(tariff, room) >= best.room_price
-    and base_of(tariff, room) >= best.bed_price * room.guests.size
-    and room.guests.size <= best.beds
+    and base_of(tariff, room) >= best.bed_price * beds
+    and beds <= best.beds
 }
 
 // Adds up what's known of each room.
@@ -29,11 +30,12 @@ proof fn add_up(tariff: Tariff, best: Extremes, rooms: [Placement]) {
   require every room in rooms { is_bounded(tariff, room, best) }
 
   spec guests = rooms.flat_map(room => room.guests)
+  spec beds = terms.beds_for(tariff.hotel, tariff.stay, guests)
   spec base = rooms.sum(room => base_of(tariff, room))
 
-  claim guests.size <= rooms.size * best.beds
+  claim beds <= rooms.size * best.beds
   claim base >= rooms.size * best.room_price
-  claim base >= guests.size * best.bed_price
+  claim base >= beds * best.bed_price
   claim rooms.sum(room => least_room_price(tariff, room))
     == base + tariff.paid_nights() * guests.sum(guest => charge_of(tariff, guest))
 
@@ -62,9 +64,9 @@ proof fn no_division_is_cheaper(
   spec party = tariff.stay.ages
 
   require are_extremes(tariff, best), division.is_sound(tariff, rooms)
-  require (fewest_rooms - 1) * best.beds < party.size
+  require (fewest_rooms - 1) * best.beds < tariff.beds_needed()
 
-  claim max(fewest_rooms * best.room_price, party.size * best.bed_price)
+  claim max(fewest_rooms * best.room_price, tariff.beds_needed() * best.bed_price)
       + tariff.paid_nights() * party.sum(age => tariff.child_charge(age))
       + tariff.exact_fees(fewest_rooms)
     <= least_price(tariff, rooms)
@@ -75,6 +77,9 @@ proof fn no_division_is_cheaper(
   spec guests = rooms.flat_map(room => room.guests)
   permutation_sum(guests, range_list(0, party.size), guest => charge_of(tariff, guest))
   charges_by_position(tariff, party.size)
+
+  division.counts_by_position(tariff, party.size)
+  prove terms.beds_for(tariff.hotel, tariff.stay, guests) == tariff.beds_needed()
 
   // Fewer rooms wouldn't have the beds, even if all were of the largest type.
   prove fewest_rooms <= rooms.size

@@ -272,7 +272,7 @@ proof fn on_to_the_next_type(tariff: Tariff, costs: Table, index: Int) {
 proof fn the_last_cell_is_best(tariff: Tariff, costs: Table) {
   require beats_all(tariff, costs, tariff.vacancies.size, 0)
   require costs.adults == tariff.stay.adult_count(),
-    costs.adults + costs.children == tariff.stay.ages.size
+    costs.adults + costs.children == tariff.beds_needed()
   claim every rival: List<PlannedRoom> {
     if suits(tariff, rival) {
       is_at_most(costs.at(costs.adults, costs.children), cost_of(tariff, rival), rival.size)
