@@ -82,6 +82,53 @@ pub proof fn a_booking_needs_a_room(hotel: Hotel, stay: Stay) {
   }
 }
 
+// **A child in a cot never makes a party need more rooms or larger ones.** Any rooms that would do
+// for the rest of the party will do for all of it.
+pub proof fn cots_need_no_other_rooms(hotel: Hotel, stay: Stay, booking: [Booked]) {
+  spec everyone = range_list(0, stay.ages.size)
+  spec others = everyone.filter(guest => stay.ages[guest] >= hotel.cots_under)
+
+  require is_permutation(booking.flat_map(each => each.guests), others)
+  require every each in booking { accepts_room(hotel, stay, booking, each) }
+
+  claim any whole: List<Booked> {
+    accepts(hotel, stay, whole) and whole.map(each => each.room) == booking.map(each => each.room)
+  }
+
+  // All of the cots could go in the first room.
+  spec babies = everyone.filter(guest => stay.ages[guest] < hotel.cots_under)
+  prove others.size > 0
+  prove booking.size > 0
+  prove is_permutation(babies + others, everyone)
+  no_more_rooms_than_guests(booking)
+  prove booking == [booking[0]] + booking[1..]
+  prove booking.flat_map(each => each.guests)
+    == booking[0].guests + booking[1..].flat_map(each => each.guests)
+  prove (babies + booking[0].guests).size <= stay.ages.size
+  spec first = Booked { room: booking[0].room, guests: babies + booking[0].guests }
+  spec with_cots = [first] + booking[1..]
+  prove with_cots.map(each => each.room) == booking.map(each => each.room)
+  prove with_cots.flat_map(each => each.guests) == babies + booking.flat_map(each => each.guests)
+  prove adults_among(stay, babies) == 0 and cots_for(hotel, stay, babies) == babies.size
+  prove adults_among(stay, first.guests) == adults_among(stay, booking[0].guests)
+  prove beds_for(hotel, stay, first.guests) == beds_for(hotel, stay, booking[0].guests)
+  prove every i in 0..booking.size { accepts_room(hotel, stay, with_cots, with_cots[i]) } by {
+    prove accepts_room(hotel, stay, booking, booking[i])
+    prove with_cots.count(other => other.room == booking[i].room)
+      == booking.count(other => other.room == booking[i].room)
+    cases i == 0
+  }
+
+  prove accepts(hotel, stay, with_cots)
+}
+
+proof fn no_more_rooms_than_guests(booking: [Booked]) {
+  require every each in booking { each.guests.size >= 1 }
+  claim booking.size <= booking.flat_map(each => each.guests).size
+
+  if booking.size > 0 { no_more_rooms_than_guests(booking[..booking.size - 1]) }
+}
+
 // ## Amounts
 
 pub spec fn price(hotel: Hotel, stay: Stay, booking: [Booked]) -> Int {
