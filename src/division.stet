@@ -73,6 +73,7 @@ fn place_guests(tariff: Tariff, plan: [PlannedRoom]) -> List<Placement> {
       stay.ages.get(guest) is some(age) and age < tariff.hotel.cots_under
     }
 
+    // The cots that are left can still be shared out at `fewest` or one more to a room.
     invariant fewest * (plan.size - at) <= babies_left.size <= (fewest + 1) * (plan.size - at)
     invariant every each in rooms {
       fewest <= terms.cots_for(tariff.hotel, stay, each.guests) <= fewest + 1

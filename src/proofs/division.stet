@@ -249,5 +249,4 @@ proof fn a_plan_gives_sound_rooms(tariff: Tariff, plan: [PlannedRoom], rooms: [P
   claim is_sound(tariff, rooms)
 
   guests_are_in_the_party(rooms, party_size)
-  prove every i in 0..rooms.size { is_allowed(tariff, rooms, rooms[i]) }
 }

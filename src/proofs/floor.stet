@@ -78,6 +78,7 @@ proof fn no_division_is_cheaper(
   permutation_sum(guests, range_list(0, party.size), guest => charge_of(tariff, guest))
   charges_by_position(tariff, party.size)
 
+  // Likewise, the rooms' beds add up to the party's.
   division.counts_by_position(tariff, party.size)
   prove terms.beds_for(tariff.hotel, tariff.stay, guests) == tariff.beds_needed()
 
