@@ -24,10 +24,8 @@ None.
 - There's no sign-in. Anyone who can reach the port may search and change rates.
 - Of two divisions at one price, the one with fewer rooms is offered. Otherwise the cheapest wins, even if it puts a couple in two singles.
 - A party keeps the same rooms for the whole stay. Adults, children in beds and children in cots each fill them in the order that they were listed, and a room lists its guests in those three groups.
-- A child who is younger than the hotel's `cots_under` always sleeps in a cot, even beside an empty bed, and doesn't count toward `sleeps`. Any other child takes a bed.
-- `cots_under` is 0 to 5, and 0 if it's left out. Only the file sets it.
-- Any room takes any number of cots. A cot is free, but its child pays the child charge for their age.
-- Each room of an offer gives its `cots`, and no room has two more than another. If they don't divide evenly, the first rooms have one more.
+- A child under the hotel's `cots_under` gets a cot even if the room has an empty bed.
+- If the cots don't divide evenly among an offer's rooms, the first rooms have one more.
 - Of two offers at one price, the one that was sent first ranks higher. Hotels with equal floors are priced in the file's order.
 - Spaces around a city's name don't count. Nor does the dot on an i or an accent on a Greek letter, since those change with the case. Other accents do, so "Sao Paulo" isn't São Paulo.
 - An unknown city isn't an error. Its search is settled with no results.

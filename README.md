@@ -12,7 +12,7 @@ Then, in bash in another terminal:
 
 That prints these four lines, shortened here:
 
-    {"type":"offer","id":"s1","version":0,"offer":{"hotel":"alfama-inn","price":28400,"rooms":[{"room":"family","guests":[0,1,2],"nights":[{"date":"2027-03-01","amount":13000,"free":false},…]}],"fees":[{"name":"city tax","amount":2400}]}}
+    {"type":"offer","id":"s1","version":0,"offer":{"hotel":"alfama-inn","price":28400,"rooms":[{"room":"family","guests":[0,1,2],"cots":0,"nights":[{"date":"2027-03-01","amount":13000,"free":false},…]}],"fees":[{"name":"city tax","amount":2400}]}}
     {"type":"settled","id":"s1","version":0,"top":[{"hotel":"alfama-inn","price":28400}],"unfinished":1}
     {"type":"offer","id":"s1","version":0,"offer":{"hotel":"baixa-rooms","price":39000,…}}
     {"type":"done","id":"s1"}
@@ -30,7 +30,7 @@ Each message is one line of JSON, with a `type`, and ends in a newline. Amounts 
 
 | Reply | Meaning |
 |-|-|
-| `offer` | One hotel's cheapest way to house the party. Each room lists its `guests`, by their positions in the request, and an amount for each night. `version` says which rates it came from. |
+| `offer` | One hotel's cheapest way to house the party. Each room lists its `guests`, by their positions in the request, the number of `cots` to set up for them, and an amount for each night. `version` says which rates it came from. |
 | `settled` | `top` lists the cheapest offers, all of which have been sent. None of the `unfinished` hotels can beat them, though one may tie. It comes once, before `done`, even if there are no offers, and has the same `version` as they do. |
 | `done`, `canceled` | The search's last message. Its `id` can then be used again. Offers that were already on their way still arrive before `canceled`. |
 | `updated` | The update would now survive a crash, and its rates are `version`. |
@@ -40,10 +40,11 @@ Each message is one line of JSON, with a `type`, and ends in a newline. Amounts 
 Replies to different searches are interleaved, and each has its search's `id`.
 
 ## The file of hotels
-sample/hotels.json shows every field but `included_adults`. The server won't start if the file has an unknown field, a repeated id or a value out of range. All hotels use one currency, and each range of dates includes both `first` and `last`.
+sample/hotels.json shows every field but `included_adults` and `cots_under`. The server won't start if the file has an unknown field, a repeated id or a value out of range. All hotels use one currency, and each range of dates includes both `first` and `last`.
 
-- **`rooms`** are the types of room. One holds up to `sleeps` guests, of whom up to `max_adults` are adults. Its rate covers `included_adults` (2 by default), and each further adult pays `extra_adult` a night.
+- **`rooms`** are the types of room. One has beds for `sleeps` guests, of whom up to `max_adults` are adults. Its rate covers `included_adults` (2 by default), and each further adult pays `extra_adult` a night.
 - **`rates`** give a room's `price` for each night in a range, and how many rooms are `available`. They're in order and don't overlap. A night with no rate isn't sold. `min_stay` holds for any stay that includes one of those nights, and `no_arrival` and `no_departure` close those days to checking in and out.
+- **`cots_under`** is an age from 0 to 5, and is 0 if it's left out. Each child who is younger sleeps in a cot, and doesn't count toward `sleeps`. Any room takes any number of cots, and an offer spreads them so that no room has two more than another. A cot is free, but the child still pays any child charge. An update can't set it.
 - **`child_charges`** are in order of age. A child pays the last one whose `from_age` they've reached, each night, and otherwise stays free.
 - **`free_nights`** make every `nth` night of a stay free, with its extra adults and children, if that night is in the range. They're in order and don't overlap.
 - **`fees`** are charged `per` `stay`, `room`, `room_night` or `adult_night`, on free nights too. A hotel has at most 20.
@@ -73,8 +74,10 @@ src/terms.stet says which bookings a hotel would take and what each costs, follo
 **An offer**
 - Each guest is in exactly one room. Each room has an adult, and lists each night of the stay exactly once.
 - The hotel that it names would sell the rooms that it names. None is overfull, no more are used than are left on any night, and the minimum stay, arrival and departure rules allow the stay.
+- Each room's `cots` is the number of its guests who are under the hotel's `cots_under`, and no room has two more than another. Everyone else has one of the room's beds.
 - Each nightly amount and each fee is exactly what the hotel's terms give, and they add up to the price.
 - No booking that the hotel would take is cheaper, or is the same price in fewer rooms.
+- A child in a cot never needs more rooms or larger ones: any rooms that would do for the rest of the party are also a booking that the hotel would take for all of it.
 
 **A search**
 - It covers all of the file's hotels in its city, and no others. No hotel is priced twice, and by `done` every hotel that can take the party has made its offer.
@@ -102,6 +105,7 @@ src/terms.stet says which bookings a hotel would take and what each costs, follo
 
 **Only tested**
 - Which spellings of a city count as the same.
+- That a party is offered the very same rooms with its children in cots as without them, even where divisions tie.
 - Reading the file and requests, refusing those with a missing field or a value out of range, and writing replies. test/run.py compares the built server's offers with the file that it read.
 - All that touches the socket (src/talk.stet): passing requests and replies on in order, slow clients, a full server, closing and shutting down.
 - That an update's changes are all made, in order, that an unknown hotel is refused, and that a connection's updates are answered in order.
