@@ -77,12 +77,12 @@ src/terms.stet says which bookings a hotel would take and what each costs, follo
 - Each room's `cots` is the number of its guests who are under the hotel's `cots_under`, and no room has two more than another. Everyone else has one of the room's beds.
 - Each nightly amount and each fee is exactly what the hotel's terms give, and they add up to the price.
 - No booking that the hotel would take is cheaper, or is the same price in fewer rooms.
-- A child in a cot never needs more rooms or larger ones: any rooms that would do for the rest of the party are also a booking that the hotel would take for all of it.
+- A child in a cot never needs more rooms or larger ones: any rooms that would do without the child will do with them. That the party is then offered the very same rooms is only tested.
 
 **A search**
 - It covers all of the file's hotels in its city, and no others. No hotel is priced twice, and by `done` every hotel that can take the party has made its offer.
 - No booking is below its hotel's floor.
-- The notice lists the cheapest offers so far, in order. No hotel that it leaves out has a booking that's cheaper than any of those, and no offer after it is. If it lists fewer than were asked for, no other hotel can take the party.
+- The `settled` notice lists the cheapest offers so far, in order. None of them is beaten by a later offer, or by any booking at a hotel that it leaves out. If it lists fewer than were asked for, no other hotel can take the party.
 - A search gives at most one notice, and isn't done without one.
 
 **The searches on a connection**
@@ -93,11 +93,12 @@ src/terms.stet says which bookings a hotel would take and what each costs, follo
 - A search keeps the hotels of the version that it started with, and its offers and its notice name that version.
 
 **An update**
-- A change sets just the fields that it gives, on just the nights in its range, of just the room that it names. A night that had no rate gets the file's defaults for the rest.
-- A change to a known hotel is turned down just if the room is unknown, or if a night has no rate and the change lacks `price` or `available`.
+- A change sets just the fields that it gives, on just the nights in its range, of just the room that it names. A night that had no rate needs both `price` and `available`, and gets the defaults for the rest.
 - An update that's taken adds one to the version. It loses no hotel, and those that it doesn't name are as they were.
 - An update that's refused for one of its changes leaves the rates, the version and what's saved as they were.
-- `updated` is only the answer once the store has reported the update as saved. The store itself is a library, and is trusted.
+- `updated` is only the answer once a save has finished. The library that writes to disk is trusted.
+
+These proofs cover working out the new rates. **It's only tested that a valid update is taken, that all of its changes are made in order, and that the new rates are what's saved and then searched.**
 
 **Where the proofs stop.** They begin with the hotels and the request once those are decoded, and end with a reply before it's encoded. They're about calls that return, so they don't rule out a panic, such as an overflow, which would drop the connection. They don't say how long a turn takes, or that a floor is high enough for an early notice.
 
@@ -105,10 +106,10 @@ src/terms.stet says which bookings a hotel would take and what each costs, follo
 
 **Only tested**
 - Which spellings of a city count as the same.
-- That a party is offered the very same rooms with its children in cots as without them, even where divisions tie.
 - Reading the file and requests, refusing those with a missing field or a value out of range, and writing replies. test/run.py compares the built server's offers with the file that it read.
-- All that touches the socket (src/talk.stet): passing requests and replies on in order, slow clients, a full server, closing and shutting down.
-- That an update's changes are all made, in order, that an unknown hotel is refused, and that a connection's updates are answered in order.
+- Which `reason` a refusal gives, and which change it names.
+- All that touches the socket (src/talk.stet): passing requests and replies on promptly and in order, slow clients, a full server, closing and shutting down.
+- That a change to an unknown hotel is refused, that `not_saved` means that nothing was saved, and that a connection's updates are answered in order.
 - That a search starts with the newest version, and that a restart brings back the same rates and notices a changed file. Those tests include kills, power failures, a full or failing disk, and clients that act at once. test/updates.py tries the built server at full size, and watches its memory.
 - That the notice comes early, and that a short search ends before a long one that's running beside it.
 - That pricing doesn't panic. Offers are compared with a model that tries every division, for up to five guests, and with a second model for up to fifty.
