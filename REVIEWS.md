@@ -53,3 +53,42 @@ README.md said more about updates than the claims do, and is corrected. In a scr
 - A repeated id is refused as `busy`.
 
 The proof that cots need no other rooms is about what a hotel would take. No claim compares a party's offers with and without its babies, whether or not divisions tie, and README.md now says so.
+
+## 2027-01-07, second review, of f2f6b7e
+The code is as it was for the review above, so that one's bug is still open. I looked where it didn't, and found one more, which only shows when memory is full. I saw no lost update and no wrong price.
+
+### Bug: when memory is full, a large update resets the connection instead of being refused
+**Input.** Start with `STET_MEMORY=200M`, an empty `--updates` folder and a file of the size that README.md measures. It has 500 hotels in Lisbon, `h0` to `h499`, each with six rooms that sleep 2, `r0` to `r5`. Each room has 400 nightly rates from 2027-01-01, like this one:
+
+    {"first":"2027-01-01","last":"2027-01-01","price":10000,"available":50}
+
+Send this for each room in turn, hotel by hotel, and wait for each reply. The 1,724th is refused as `not_saved`, since memory is full.
+
+    {"type":"update","id":"u","changes":[{"hotel":"h0","room":"r0","first":"2027-03-01","last":"2027-03-01","price":5}]}
+
+Then, on a new connection, send one update of 8 KB that makes the same change to `r0` of each of `h400` to `h499`.
+
+**The right answer** is `refused` as `not_saved`, with the connection left open. NOTES.md says so for when "nothing was saved, as when the disk or memory is full", and keeps dropping the connection for when the server can't tell. Its line on resets when memory runs out is about connections with thousands of open searches, and this one had none.
+
+**What it did.** It reset the connection with no reply and no `closing`, in 15 of 15 tries, and again after a restart. Nothing was saved, and the version stayed at 1723. But the caller can't know that, and a retry is reset too. The log says `task stopped: Memory`.
+- The same changes as 100 small updates in one write, as README.md advises, got 34 refusals and then a reset.
+- An update to 50 hotels was rightly refused. So was the one to 100, when a search came just before it in the same write.
+- Limits of 128M, 160M and 240M did the same. At the first two, 50 hotels were enough.
+
+### For the owner to decide
+I saw each of these. They follow from README.md or NOTES.md, or take an operator's slip, so I don't count them as bugs.
+- **A missing or mistyped `--updates` folder brings back the file's old rates.** The server logs a warning, and serves version 0. With `DATA_THERE=1` it exits with 2 instead, but README.md doesn't mention that setting.
+- **A year of nightly prices for one room doesn't fit in an update.** Its 365 changes take 29 KB, so the connection closes as `line_too_long`, along with its open searches. A blank line closes it too.
+- **A short search waits behind 128 long ones.** One that's done in 8 ms alone had no reply for 1.5 s behind 128 searches of a year.
+- **A slow disk holds up whatever follows an update on its connection.** With a sync that took 5 s, the next search waited that long, and a search that was canceled meanwhile sent all 500 offers and `done`. Another connection's search took 7 ms.
+- **Some spellings of a city find no hotels.** `L’Aquila` isn't `L'Aquila`, and `New York` with a no-break space or two spaces isn't `New York`. Nor is `ԵՐԵՎԱՆ`, the usual capitals of `Երևան`, that city, though Unicode's `ԵՐԵՒԱՆ` is.
+
+### What else I tried, on the built server
+- **A full or failing disk,** by making the server's writes and syncs fail, or limiting its files' size. In 95 runs, three clients updated and one searched until a kill. All 353,000 answered updates were there after the restart, none of the 14,000 that got `not_saved` was, and no search's version went back. A server that was restarted on a full disk served searches, and took updates once there was room.
+- **Memory.** Limits from 128M to 512M, with restarts under the same limit. Searches went on, and the version was kept.
+- **Size.** Up to 300,000 hotels, hotels with 300 rooms and three years of nightly rates, and 120,000 updates followed by a kill. Updates slow down as the file gains hotels: 500 took 0.01 s with 500 hotels, and 3 to 8 s with 100,000.
+- **Connections.** SIGTERM and SIGINT amid 30,000 updates, a bad line amid 2,000, a search that was read over 86 s with half of the next line sent, and a second server on the same port.
+- **Text and numbers.** 2,900 letters that have a case, each in a city's name in several cases and forms. Ids that differ only by a NUL, a space, case or how an accent is typed, through a restart. Prices with a point or an exponent, a `top` and an `available` up to 2^53, other forms of dates, CRLF and a byte order mark.
+- **A shared folder.** The file of hotels kept inside the `--updates` folder, under names like the server's own. None was removed.
+
+I didn't try a power failure, and I didn't check again what README.md calls proved.
