@@ -14,12 +14,16 @@ from itertools import count
 from run import HOTELS, PORT, Client, day, search
 
 ENDS = ["h0", f"h{HOTELS - 1}"]
+NEW_YEAR = -59  # 2027-01-01, as `day` counts
 
 
-def write_hotels(room_types, nights):
+def write_hotels(room_types, nights, start=0):
     """Each room has a rate of its own for each night, at 10000."""
-    rates = [{"first": day(i), "last": day(i), "price": 10000, "available": 5} for i in range(nights)]
-    rooms = [{"id": f"r{i}", "sleeps": 2, "rates": rates} for i in range(room_types)]
+    rates = [{"first": day(i), "last": day(i), "price": 10000, "available": 50} for i in range(start, start + nights)]
+    write_hotels_with([{"id": f"r{i}", "sleeps": 2, "rates": rates} for i in range(room_types)])
+
+
+def write_hotels_with(rooms):
     with open("hotels.json", "w") as file:
         file.write(json.dumps({"hotels": [{"id": f"h{i}", "city": "Lisbon", "rooms": rooms} for i in range(HOTELS)]}))
 
@@ -29,8 +33,8 @@ def command(folder, port=PORT):
 
 
 @contextmanager
-def serving(folder):
-    server = subprocess.Popen(command(folder), stdout=subprocess.PIPE)
+def serving(folder, **settings):
+    server = subprocess.Popen(command(folder), stdout=subprocess.PIPE, env={**os.environ, **settings})
     try:
         assert server.stdout.readline().startswith(b"listening")
         yield server
