@@ -4,6 +4,7 @@
 PROGRAM is the server's path, and PORT is a free port.
 """
 import json
+import random
 import time
 from concurrent.futures import ThreadPoolExecutor
 
@@ -11,6 +12,7 @@ from run import HOTELS, Client, day, search
 from updates import NEW_YEAR, quote, serving, write_hotels
 
 ROOMS = [(hotel, room) for hotel in range(HOTELS) for room in range(6)]
+MOST_CHANGES = 175  # about as many as fit in a line
 
 
 def cut(rooms, price=5, name="u"):
@@ -25,11 +27,12 @@ def cut_each(hotels):
     return [cut([(hotel, 0)], name=f"u{hotel}") for hotel in hotels]
 
 
-def send_updates(client, updates):
+def send_updates(client, updates, reads_after=0):
     """Checks that each update is taken or is `not_saved`, in order. Returns those taken, by version."""
     taken = {}
     with ThreadPoolExecutor(1) as pool:
         pool.submit(client.send, *updates)
+        time.sleep(reads_after)
         for update in updates:
             reply = json.loads(client.lines.readline())
             assert reply.get("id") == update["id"], reply
@@ -59,10 +62,10 @@ def fill_with_updates():
     raise AssertionError("memory never filled")
 
 
-def stall():
-    """Returns a client that doesn't read, whose search keeps the newest version in memory."""
+def stall(searches=1):
+    """Returns a client that doesn't read, whose searches keep the newest version in memory."""
     client = Client()
-    client.send(search("s", [40] * 20, 365, NEW_YEAR))
+    client.send(*[search(f"s{i}", [40] * 20, 365, NEW_YEAR) for i in range(searches)])
     assert client.socket.recv(1)
     return client
 
@@ -87,11 +90,55 @@ def stalled_clients_have_filled_memory():
         assert 3 * HOTELS <= len(taken) < 8 * HOTELS
 
 
+def fill_with_old_versions(stalled, searches):
+    taken = {}
+    while len(taken) == len(stalled) * HOTELS:
+        stalled.append(stall(searches))
+        taken.update(send_updates(Client(), cut_each(range(HOTELS))))
+    return taken
+
+
+def draw_updates(rng):
+    sizes = rng.choices([1, 3, 20, 100, MOST_CHANGES], [30, 5, 3, 2, 2], k=rng.choice([1, 30, 200]))
+    return [cut(rng.sample(ROOMS, size), rng.randrange(10000), f"u{i}") for i, size in enumerate(sizes)]
+
+
+def every_update_is_answered_truly_whatever_fills_memory():
+    """Several clients at once send any number of updates of any size. Those may be what fills it."""
+    stalled = []
+    for seed, (limit, fill) in enumerate([
+        ("160M", dict),
+        ("240M", dict),
+        ("128M", fill_with_updates),
+        ("200M", fill_with_updates),
+        ("200M", lambda: fill_with_old_versions(stalled, searches=1)),
+        ("600M", lambda: fill_with_old_versions(stalled, searches=3000)),
+    ]):
+        rng = random.Random(seed)
+        with serving(f"drawn-{seed}", STET_MEMORY=limit), ThreadPoolExecutor(3) as pool:
+            taken = fill()
+            clients = [Client() for _ in range(3)]
+            for _ in range(4):
+                for each in pool.map(send_updates, clients, [draw_updates(rng) for _ in clients]):
+                    taken.update(each)
+
+            # Megabytes of updates pile up behind replies that aren't being read yet.
+            backlog = [cut([rng.choice(ROOMS)], name=f"{i:0200}") for i in range(12_000)]
+            taken.update(send_updates(clients[0], backlog, reads_after=1))
+            for client in clients:
+                check_rates(client, taken)
+
+        stalled.clear()
+        with serving(f"drawn-{seed}"):
+            check_rates(Client(), taken)
+
+
 if __name__ == "__main__":
     write_hotels(room_types=6, nights=400, start=NEW_YEAR)
     for trial in [
         updates_have_filled_memory,
         stalled_clients_have_filled_memory,
+        every_update_is_answered_truly_whatever_fills_memory,
     ]:
         started = time.monotonic()
         trial()
