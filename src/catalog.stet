@@ -114,16 +114,20 @@ fn with_change(hotel: Hotel, change: Change) -> Hotel {
   changed
 }
 
-pub fn Catalog.room(self, hotel_id: Str, room_id: Str) -> read RoomType? {
+pub fn Catalog.hotel(self, id: Str) -> read Hotel? {
   from self
 
   for _, hotels in @by_city {
-    if hotels.first_where(each => each.id == hotel_id) is some(hotel) {
-      return hotel.rooms.first_where(room => room.id == room_id)
-    }
+    if hotels.first_where(each => each.id == id) is some(hotel) { return hotel.value }
   }
 
   none
+}
+
+pub fn Catalog.room(self, hotel_id: Str, room_id: Str) -> read RoomType? {
+  from self
+
+  (try @hotel(hotel_id)).rooms.first_where(room => room.id == room_id)
 }
 
 // Names that differ only in case have one key. `unicode.name_key` misses two ways of writing

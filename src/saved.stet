@@ -1,14 +1,18 @@
 // The rates of a server that takes updates. One change to the store both saves an update and makes
 // its catalog the newest, so a search sees an update just when it's on disk.
 import codec
+import error
 import io
+import runtime { Reservation }
 import settings
 import sha256
+import tasks
 import server/rules
 import server/saved_state
 import server/store
 import ./catalog { BadChange, Catalog, File, Problem, Version }
 import ./hotel { Name, Rate }
+import ./memory
 import ./protocol { Confirmation, Reply, Update, refusal }
 
 pub type State {
@@ -30,6 +34,7 @@ pub State is saved_state.Stored {
 
 pub const database = saved_state.Database<State>.new()
 const only_row = 0
+const bytes_per_rate = 48
 
 pub type Rates {
   file_digest: Text,
@@ -98,14 +103,66 @@ pub fn Rates.save(self, updates: [Update]) -> List<Reply>? {
     saved_state.Database.change returned _
   }
 
-  database.change(
-    rules.no_caller(),
-    (state, _) => updates.map(update => @apply(edit state, update)),
+  if @memory_for(updates) is some(reservation) { return @save_together(updates, reservation) }
+
+  // Some of them may still fit alone.
+  Log.line("memory is short, so updates may be refused")
+  var replies = List<Reply>()
+  for one in updates.chunks(1) {
+    replies.append(match @memory_for(one) {
+      some(reservation) => try @save_together(one, reservation)
+      none => not_saved(one)
+    })
+  }
+
+  replies
+}
+
+// Sets aside roughly what it takes to save the updates. Each hotel that they name is copied, and
+// each room is copied twice more, for its row and for the store's log.
+fn Rates.memory_for(self, updates: [Update]) -> Reservation? {
+  newest = @newest()
+  var hotels = Set<Text>(), rooms = Set<(Text, Text)>(), rate_count: Size = 0
+  for update in updates {
+    for change in update.changes {
+      if not rooms.add((change.hotel, change.room)) { continue }
+      hotel = newest.hotel(change.hotel) else continue
+      is_first = hotels.add(change.hotel)
+      for room in hotel.rooms {
+        if is_first { rate_count += room.rates.size }
+        if room.id == change.room { rate_count += 2 * room.rates.size }
+      }
+    }
+  }
+
+  memory.set_aside(rate_count * bytes_per_rate)
+}
+
+// The work is isolated, so that if memory runs out after all, the connection lives to say so.
+fn Rates.save_together(self, updates: [Update], _reservation: Reservation) -> List<Reply>? {
+  claim if result is some(replies) and replies.any(reply => reply is :updated(_)) {
+    saved_state.Database.change returned _
+  }
+
+  tasks.isolated(
+    () => database.change(
+      rules.no_caller(),
+      (state, _) => updates.map(update => @apply(edit state, update)),
+    )
   ) catch e {
     Log.line("couldn't save an update: {e}")
-    if not e.had_no_effect() { return none }
-    updates.map(update => refusal(update.id, :not_saved, "try again later"))
+    had_no_effect = match e {
+      tasks.StopReport(report) => not report.had_side_effect
+      error.Error(failure) => failure.had_no_effect()
+    }
+
+    if not had_no_effect { return none }
+    not_saved(updates)
   }
+}
+
+fn not_saved(updates: [Update]) -> List<Reply> {
+  updates.map(update => refusal(update.id, :not_saved, "try again later"))
 }
 
 fn Rates.apply(self, edit state: State, update: Update) -> Reply {

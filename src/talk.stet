@@ -5,6 +5,7 @@ import tasks
 import server/listener { Connection, EndReason }
 import ./catalog { Catalog }
 import ./hotel { Name }
+import ./memory
 import ./protocol { Closing, ClosingReason, Input, Reply, Request, Update, refusal }
 import ./session { Session }
 
@@ -34,7 +35,7 @@ pub fn handle_connection(
   newest: fn() -> Frozen<Catalog>,
   save: concurrent fn([Update]) -> List<Reply>?,
 ) {
-  var session = Session()
+  var session = Session(), max_unread: Size = max_unread_input
   loop {
     if session.is_idle() {
       connection.mark_idle()  // A shutdown doesn't wait for a connection with no open search.
@@ -47,8 +48,10 @@ pub fn handle_connection(
     var output = "", held = List<Input>()
     problem = read_requests(edit connection, edit session, edit output, edit held)
     if not held.is_empty() {
+      max_unread = min(max_unread, memory.safe_input_size())
       outcomes = search_during(
         edit connection,
+        max_unread,
         edit session,
         edit output,
         newest,
@@ -61,7 +64,7 @@ pub fn handle_connection(
     if problem is some(reason) { return connection.send(output + closing_line(reason)) }
 
     run_batch(edit session, newest(), edit output)
-    send_batch(edit connection, output)
+    send_batch(edit connection, output, max_unread)
   }
 }
 
@@ -103,6 +106,7 @@ fn Progress.is_finished(self) -> Bool { @has_finished }
 // Goes on with the open searches while `save` waits for the disk, and returns what that does.
 fn search_during(
   edit connection: Connection,
+  max_unread: Size,
   edit session: Session,
   edit output: Text,
   newest: fn() -> Frozen<Catalog>,
@@ -112,7 +116,7 @@ fn search_during(
     (_, outcomes) = tasks.all(
       () => while not session.is_idle() and not Saving.is_finished() {
         run_batch(edit session, newest(), edit output)
-        send_batch(edit connection, replace(edit output, ""))
+        send_batch(edit connection, replace(edit output, ""), max_unread)
       },
       () => {
         replies = save()
@@ -175,8 +179,8 @@ fn run_batch(edit session: Session, newest: Catalog, edit output: Text) {
 }
 
 // Sends the batch's replies, and gives other tasks their turn.
-fn send_batch(edit connection: Connection, output: Str) {
-  if not output.is_empty() { connection.send_while_reading(output, max_unread_input) }
+fn send_batch(edit connection: Connection, output: Str, max_unread: Size) {
+  if not output.is_empty() { connection.send_while_reading(output, max_unread) }
   if not tasks.yield_now() { fail EndReason.aborted }
 }
 

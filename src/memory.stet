@@ -1,0 +1,20 @@
+// Keeps updates from using the last of the process's memory. From three quarters of the limit on,
+// the runtime ends any connection that holds over an eighth of what's left, and at seven eighths
+// nothing is left. So updates have to stop well short of that, or there's no room to refuse one.
+import runtime { Reservation }
+
+fn limit() -> Size { Size(runtime.read(:memory_limit) else Size.max_items()) }
+
+// Sets `bytes` aside, unless they'd take the process past about 78% of its limit. The store's own
+// check isn't enough. It comes once a change has been made, and only if its rows grew, though
+// searches may be keeping the hotels that it replaced.
+pub fn set_aside(bytes: Size) -> Reservation? {
+  reservation = try runtime.reserve(bytes)
+
+  // The runtime grants up to 90%, counting what other connections have set aside.
+  _margin = try runtime.reserve(limit() / 8, is_lasting: false)
+  reservation
+}
+
+// How much input a connection can buffer, and still not be ended once updates have filled memory.
+pub fn safe_input_size() -> Size { limit() / 1000 }
