@@ -4,6 +4,7 @@
 PROGRAM is the server's path, and PORT is a free port.
 """
 import json
+import random
 import socket
 import time
 from collections import Counter
@@ -13,6 +14,7 @@ from run import HOTELS, Client, search
 from updates import serving, update, write_hotels_with
 
 CUT = update(["h0"], 5, room="r")
+LONGEST_LINE = 16_384
 
 
 def write_flat_file():
@@ -30,6 +32,11 @@ def cancels(count):
 
 def lines(*requests):
     return b"".join(json.dumps(each, separators=(",", ":")).encode() + b"\n" for each in requests)
+
+
+def padded(request, size):
+    """The request's line, with spaces added to make `size` bytes before its newline."""
+    return lines(request)[:-1].ljust(size) + b"\n"
 
 
 def replies_to(data, half_closes=True):
@@ -55,11 +62,37 @@ def cancels_before_the_close_wait_for_no_search():
     assert [each["id"] for each in replies if each["type"] == "canceled"] == [f"s{i}" for i in range(1000)]
 
 
+def every_request_is_taken_promptly_whether_or_not_a_close_follows():
+    """Requests of each kind and any length come behind any number of searches."""
+    rng = random.Random(0)
+    for _ in range(30):
+        count = rng.choice([1, 100, rng.randrange(600, 1400), rng.randrange(1, 5000)])
+        requests = [(each, "canceled") for each in rng.sample(cancels(count), min(count - 1, 200))]
+        requests += [(CUT, "updated"), (search("no adult", [9], 1), "refused")] * rng.choice([1, 20])
+        rng.shuffle(requests)
+        sizes = rng.choices([0, rng.randrange(LONGEST_LINE), LONGEST_LINE], [len(requests), 1, 1], k=len(requests))
+        data = lines(*searches(count, 365)) + b"".join(padded(each, size) for (each, _), size in zip(requests, sizes))
+
+        for half_closes in [False, True]:
+            # Searches may go on during a save, so the offers just before an `updated` aren't counted.
+            answers, offers, replies = [], 0, replies_to(data, half_closes)
+            while len(answers) < len(requests):
+                reply = next(replies)
+                assert reply["type"] != "done" or count < 100
+                if reply["type"] in ["canceled", "updated", "refused"]:
+                    answers.append((reply["id"], reply["type"]))
+                elif requests[len(answers)][1] != "updated":
+                    offers += 1
+                    assert offers < HOTELS
+            assert answers == [(each["id"], kind) for each, kind in requests]
+
+
 if __name__ == "__main__":
     write_flat_file()
     for trial in [
         an_update_before_the_close_waits_for_no_search,
         cancels_before_the_close_wait_for_no_search,
+        every_request_is_taken_promptly_whether_or_not_a_close_follows,
     ]:
         started = time.monotonic()
         with serving(trial.__name__):
