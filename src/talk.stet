@@ -5,11 +5,10 @@ import tasks
 import server/listener { Connection, EndReason }
 import ./catalog { Catalog }
 import ./hotel { Name }
+import ./lines
 import ./memory
 import ./protocol { Closing, ClosingReason, Input, Reply, Request, Update, refusal }
 import ./session { Session }
-
-const max_line_size = 16 << 10
 
 // A batch ends at whichever of these it reaches first.
 const batch_size = 16 << 10
@@ -17,9 +16,6 @@ const batch_time = 1ms
 
 // How much a client may send while it isn't reading its replies.
 const max_unread_input = 4 << 20
-
-// Nothing wakes this. It's for waits that only poll the socket.
-const no_news = tasks.Notify.new()
 
 // The memory limit leaves room for a full line of year-long searches.
 pub const options: listener.Options = listener.Options {
@@ -35,14 +31,14 @@ pub fn handle_connection(
   newest: fn() -> Frozen<Catalog>,
   save: concurrent fn([Update]) -> List<Reply>?,
 ) {
-  var session = Session(), max_unread: Size = max_unread_input
+  var session = Session(), reader = lines.Reader(), max_unread: Size = max_unread_input
   loop {
     if session.is_idle() {
       connection.mark_idle()  // A shutdown doesn't wait for a connection with no open search.
-      while not has_line(connection) { connection.fill_buffer() }
+      if not reader.wait_for_line(edit connection) { fail EndReason.closed }
     } else {
       // A client that has closed its sending side still gets the rest of its replies.
-      _ = connection.wait_for(no_news, 0s, () => false)
+      reader.poll(edit connection)
     }
 
     var output = "", held = List<Input>()
@@ -68,11 +64,6 @@ pub fn handle_connection(
   }
 }
 
-// Returns whether `read_line` would return or fail without waiting.
-fn has_line(connection: Connection) -> Bool {
-  connection.buffered().has('\n') or connection.buffered_size() > max_line_size + 1
-}
-
 // Handles the lines that have arrived. At one that isn't a request, it stops and says what's wrong.
 // From the first update on it only adds them to `held`, since they have to wait for the disk.
 fn read_requests(
@@ -82,8 +73,8 @@ fn read_requests(
   edit held: List<Input>,
 ) -> ClosingReason? {
   var held_size = 0
-  while has_line(connection) and output.size + held_size < batch_size {
-    line = connection.read_line(max_line_size) catch :too_long { return :line_too_long }
+  while lines.has_line(connection) and output.size + held_size < batch_size {
+    line = lines.read_line(edit connection) catch :too_long { return :line_too_long }
     input = protocol.parse(line) else return :bad_request
     if held.is_empty() and input is :request(request) {
       if answer(edit session, request) is some(reply) { output.add(reply.line()) }
