@@ -10,8 +10,8 @@ import time
 from collections import Counter
 from itertools import takewhile
 
-from run import HOTELS, Client, search
-from updates import serving, update, write_hotels_with
+from run import HOTELS, Client, day, search
+from updates import NEW_YEAR, serving, update, write_hotels_with
 
 CUT = update(["h0"], 5, room="r")
 LONGEST_LINE = 16_384
@@ -49,6 +49,7 @@ def replies_to(data, half_closes=True):
         yield json.loads(line)
 
 
+@serving("update")
 def an_update_before_the_close_waits_for_no_search():
     said = [(each["id"], each["type"], each.get("version")) for each in replies_to(lines(*searches(1000, 7), CUT))]
     assert "done" not in [kind for _, kind, _ in said[:said.index(("u", "updated", 1))]]
@@ -57,11 +58,13 @@ def an_update_before_the_close_waits_for_no_search():
         assert [counts[f"s{i}", kind] for kind in ["offer", "settled", "done"]] == [HOTELS, 1, 1]
 
 
+@serving("cancels")
 def cancels_before_the_close_wait_for_no_search():
     replies = takewhile(lambda each: each["type"] != "done", replies_to(lines(*searches(1000, 365), *cancels(1000))))
     assert [each["id"] for each in replies if each["type"] == "canceled"] == [f"s{i}" for i in range(1000)]
 
 
+@serving("drawn")
 def every_request_is_taken_promptly_whether_or_not_a_close_follows():
     """Requests of each kind and any length come behind any number of searches."""
     rng = random.Random(0)
@@ -87,14 +90,41 @@ def every_request_is_taken_promptly_whether_or_not_a_close_follows():
             assert answers == [(each["id"], kind) for each, kind in requests]
 
 
+def check_march(data):
+    """Checks the replies to a search of three nights, once the year's prices are in."""
+    offer, notice, *rest = replies_to(data)
+    assert [night["amount"] for night in offer["offer"]["rooms"][0]["nights"]] == [9059, 9060, 9061]
+    assert (notice["top"], notice["version"]) == ([{"hotel": "h0", "price": 27180}], 2)
+    assert len(rest) == HOTELS and rest[-1]["type"] == "done"
+
+
+def a_year_of_nightly_prices_is_one_update():
+    changes = [
+        {"hotel": "h0", "room": "r", "first": day(NEW_YEAR + i), "last": day(NEW_YEAR + i), "price": 9000 + i}
+        for i in range(365)
+    ]
+    march = search("s", [40, 38], 3)
+    with serving("year"):
+        assert list(replies_to(lines(CUT))) == [{"type": "updated", "id": "u", "version": 1}]
+        replies = replies_to(lines(*searches(10, 365), {**CUT, "changes": changes}))
+        said = Counter((each["type"], each.get("version")) for each in replies)
+        assert said["updated", 2] == 1 and said["done", None] == 10
+        check_march(lines(march))
+
+    with serving("year"):
+        check_march(lines(march))
+        check_march(padded(march, 131_072))
+        assert list(replies_to(padded(march, 131_073))) == [{"type": "closing", "reason": "line_too_long"}]
+
+
 if __name__ == "__main__":
     write_flat_file()
     for trial in [
         an_update_before_the_close_waits_for_no_search,
         cancels_before_the_close_wait_for_no_search,
         every_request_is_taken_promptly_whether_or_not_a_close_follows,
+        a_year_of_nightly_prices_is_one_update,
     ]:
         started = time.monotonic()
-        with serving(trial.__name__):
-            trial()
+        trial()
         print(f"{trial.__name__}: {time.monotonic() - started:.2f} s")
