@@ -271,7 +271,7 @@ test "a shutdown answers an update that's being saved, and refuses a new one" {
 
 test "a line that's too long closes the connection, after the replies to those before it" {
   with_server(many_hotels(), () => {
-    long = "x".repeat(20_000) + each("", "\n")
+    long = "x".repeat(140_000) + each("", "\n")
 
     // While the server waits to send, all of this arrives, and is then read at once.
     beginning = begin("busy", search("a") + "\n")
@@ -280,6 +280,28 @@ test "a line that's too long closes the connection, after the replies to those b
 
     expect finish("site", "", search("a", guests: "9") + "\n" + long)
       == ["a invalid", "line_too_long"]
+  })
+}
+
+const longest_line = 131_072
+
+test "a request of up to 128 KiB is taken however it's split, and a longer one never is" (
+  drawn_size: u16,
+  drawn_split: u16,
+) {
+  size = match drawn_size % 4 {
+    0 => longest_line
+    1 => longest_line + 1
+    else => Int(drawn_size) * 3
+  }
+
+  line = update("u", 5).pad_end(size) + if drawn_split % 2 == 0 { "\n" } else { "\r\n" }
+  split = line.size - 1 - Int(drawn_split) / 2 % line.size
+  with_updates(hotels_at([10]), () => {
+    replies = finish("site", begin("site", line[..split]), line[split..])
+    expect replies.first() == if size <= longest_line { "u updated 1" } else { "line_too_long" }
+    expect describe(send("other", [search("a")]))[0]
+      == if size <= longest_line { "a offer 10" } else { "a offer 20" }
   })
 }
 

@@ -14,7 +14,7 @@ from run import HOTELS, Client, day, search
 from updates import NEW_YEAR, serving, update, write_hotels_with
 
 CUT = update(["h0"], 5, room="r")
-LONGEST_LINE = 16_384
+LONGEST_LINE = 131_072
 
 
 def write_flat_file():

@@ -12,7 +12,7 @@ from run import HOTELS, Client, day, search
 from updates import NEW_YEAR, quote, serving, write_hotels
 
 ROOMS = [(hotel, room) for hotel in range(HOTELS) for room in range(6)]
-MOST_CHANGES = 175  # about as many as fit in a line
+MOST_CHANGES = 1400  # about as many as fit in a line
 
 
 def cut(rooms, price=5, name="u"):
@@ -90,6 +90,14 @@ def stalled_clients_have_filled_memory():
         assert 3 * HOTELS <= len(taken) < 8 * HOTELS
 
 
+def an_update_that_fits_is_taken_beside_one_that_doesnt():
+    with serving("beside", STET_MEMORY="200M"):
+        client, small = Client(), cut([(0, 0)], price=7)
+        taken = send_updates(client, [small, cut(ROOMS[::2][:MOST_CHANGES]), small])
+        assert taken == {1: small, 2: small}
+        check_rates(client, taken)
+
+
 def fill_with_old_versions(stalled, searches):
     taken = {}
     while len(taken) == len(stalled) * HOTELS:
@@ -99,7 +107,7 @@ def fill_with_old_versions(stalled, searches):
 
 
 def draw_updates(rng):
-    sizes = rng.choices([1, 3, 20, 100, MOST_CHANGES], [30, 5, 3, 2, 2], k=rng.choice([1, 30, 200]))
+    sizes = rng.choices([1, 3, 20, 100, 175, MOST_CHANGES], [30, 5, 3, 2, 2, 2], k=rng.choice([1, 30, 200]))
     return [cut(rng.sample(ROOMS, size), rng.randrange(10000), f"u{i}") for i, size in enumerate(sizes)]
 
 
@@ -138,6 +146,7 @@ if __name__ == "__main__":
     for trial in [
         updates_have_filled_memory,
         stalled_clients_have_filled_memory,
+        an_update_that_fits_is_taken_beside_one_that_doesnt,
         every_update_is_answered_truly_whatever_fills_memory,
     ]:
         started = time.monotonic()

@@ -136,8 +136,8 @@ def memory_stays_level_and_the_largest_update_is_taken():
         assert pace > 100 and memory[-1] < memory[9] + 100
 
         # A full line of changes, each to every date that there is.
-        largest = update([f"h{i}" for i in range(155)], 7, "0000-01-01", "9999-12-31", available=1)
-        assert 16000 < len(json.dumps(largest)) <= 16384
+        largest = update([f"h{i % HOTELS}" for i in range(1238)], 7, "0000-01-01", "9999-12-31", available=1)
+        assert 130_900 < len(json.dumps(largest)) <= 131_072
         assert save(client, largest) == [30 * HOTELS + 1]
         before = quote(client)
         assert before[2] == 7
