@@ -46,7 +46,7 @@ None.
 - A connection's updates are applied and answered in the order sent. An update never cancels a search or waits for one to finish.
 - A search takes the newest version when it starts to run. So one that waits in line may include updates that were sent after it.
 - An update that breaks a rule by itself, such as with a negative price, is `invalid` even during a shutdown or without `--updates`. Only a server that could take it looks for its hotels, rooms and nights.
-- A field of a change can't be `null`, just as in the file. An update has to fit in a line of 16 KiB, like any request.
+- A field of a change can't be `null`, just as in the file.
 - Once a folder holds an update, the server exits with 2 if any byte of the file has changed, even a space. The file's name and date don't count.
 - A second server on a folder that's in use exits with 3. One whose shutdown cuts a save short, as on a stalled disk, may exit with 143.
 - After a restart on a full disk, searches are served, and updates are refused as `not_saved` until there's room.

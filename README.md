@@ -35,7 +35,7 @@ Each message is one line of JSON, with a `type`, and ends in a newline. Amounts 
 | `done`, `canceled` | The search's last message. Its `id` can then be used again. Offers that were already on their way still arrive before `canceled`. |
 | `updated` | The update would now survive a crash, and its rates are `version`. |
 | `refused` | The request wasn't taken, and no open search or rate is affected. `reason` is `invalid`, `duplicate_id`, `busy` (10,000 searches are open on this connection), `shutting_down`, `read_only` (an update without `--updates`) or `not_saved` (an update that couldn't be saved, as on a full disk), and `message` says more. |
-| `closing` | The connection is ending, with any open searches. `reason` is `bad_request` (a line that isn't JSON with an `id` of 1 to 200 bytes), `line_too_long` (over 16 KiB), `idle` (60 s), `full` or `shutting_down`. |
+| `closing` | The connection is ending, with any open searches. `reason` is `bad_request` (a line that isn't JSON with an `id` of 1 to 200 bytes), `line_too_long` (over 128 KiB, which is 131,072 bytes without the newline), `idle` (60 s), `full` or `shutting_down`. |
 
 Replies to different searches are interleaved, and each has its search's `id`.
 

@@ -1,7 +1,7 @@
 // Reads a connection's lines, and keeps track of whether its client has closed its sending side.
 import server/listener { Connection }
 
-const max_line_size = 16 << 10
+const max_line_size = 128 << 10
 
 // `has_ended` means that the client has closed its side, and all that it sent has been buffered.
 pub type Reader { has_ended: Bool = false }
