@@ -7,6 +7,7 @@ import json
 import random
 import time
 from concurrent.futures import ThreadPoolExecutor
+from contextlib import suppress
 
 from run import HOTELS, Client, day, search
 from updates import NEW_YEAR, quote, serving, write_hotels
@@ -106,6 +107,21 @@ def fill_with_old_versions(stalled, searches):
     return taken
 
 
+def searches_have_taken_most_of_what_updates_left():
+    with serving("crowded", STET_MEMORY="600M"), ThreadPoolExecutor(6) as pool:
+        stalled = []
+        taken = fill_with_old_versions(stalled, searches=2000)
+        for _ in range(5):
+            with suppress(ConnectionError):  # Its own searches may get it reset.
+                stalled.append(stall(searches=2000))
+            time.sleep(0.3)
+
+        clients = [Client() for _ in range(6)]
+        largest = [cut(ROOMS[:MOST_CHANGES])] * 30
+        assert not any(pool.map(lambda client: send_updates(client, largest), clients))
+        check_rates(clients[0], taken)
+
+
 def draw_updates(rng):
     sizes = rng.choices([1, 3, 20, 100, 175, MOST_CHANGES], [30, 5, 3, 2, 2, 2], k=rng.choice([1, 30, 200]))
     return [cut(rng.sample(ROOMS, size), rng.randrange(10000), f"u{i}") for i, size in enumerate(sizes)]
@@ -147,6 +163,7 @@ if __name__ == "__main__":
         updates_have_filled_memory,
         stalled_clients_have_filled_memory,
         an_update_that_fits_is_taken_beside_one_that_doesnt,
+        searches_have_taken_most_of_what_updates_left,
         every_update_is_answered_truly_whatever_fills_memory,
     ]:
         started = time.monotonic()
