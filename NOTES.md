@@ -41,7 +41,7 @@ None.
 - With STET_UNKNOWN_KEYS=warn, an unknown field in the file is only logged, so a misspelled restriction isn't applied.
 - After SIGTERM, open searches have about 3 s to finish. A connection that still has one is then reset.
 - If the disk can't take an update and nothing was saved, as when the disk or memory is full, the update is refused as `not_saved`. If the server can't tell, it drops the connection with no reply, since a refusal might be untrue.
-- Memory is full for an update if the hotels that it copies would take the server past about 78% of its limit (STET_MEMORY), or past 75% if it adds rates to the folder. So a small update may be taken where a large one isn't.
+- Memory is full for an update if the hotels that it copies would take the server past about three quarters of its limit (STET_MEMORY). So a small update may be taken where a large one isn't.
 - An update that changes no value is a new version too.
 - A connection's updates are applied and answered in the order sent. An update never cancels a search or waits for one to finish.
 - A search takes the newest version when it starts to run. So one that waits in line may include updates that were sent after it.

@@ -41,9 +41,9 @@ pub fn handle_connection(
       reader.poll(edit connection)
     }
 
-    var output = "", held = List<Input>()
+    var output = "", held = Held {}
     problem = read_requests(edit connection, edit session, edit output, edit held)
-    if not held.is_empty() {
+    if not held.updates.is_empty() {
       max_unread = min(max_unread, memory.safe_input_size())
       outcomes = search_during(
         edit connection,
@@ -51,9 +51,9 @@ pub fn handle_connection(
         edit session,
         edit output,
         newest,
-        () => save_updates(held, save),
+        () => save_updates(held.updates, save),
       )
-      answer_held(edit session, held, outcomes, edit output)
+      answer_held(edit session, held.requests, outcomes, edit output)
     }
 
     // A bad line closes the connection, since the client may be speaking some other protocol.
@@ -64,19 +64,33 @@ pub fn handle_connection(
   }
 }
 
+// What has to wait for the disk. `requests` has none in the place of each update. Those are kept
+// apart so that they needn't be copied to be saved, since memory may be short.
+data Held { updates: List<Update> = [], requests: List<Request?> = [] }
+
+fn Held.push(edit self, take input: Input) {
+  match take input {
+    :request(request) => @requests.push(request)
+    :update(update) => {
+      @updates.push(update)
+      @requests.push(none)
+    }
+  }
+}
+
 // Handles the lines that have arrived. At one that isn't a request, it stops and says what's wrong.
 // From the first update on it only adds them to `held`, since they have to wait for the disk.
 fn read_requests(
   edit connection: Connection,
   edit session: Session,
   edit output: Text,
-  edit held: List<Input>,
+  edit held: Held,
 ) -> ClosingReason? {
   var held_size = 0
   while lines.has_line(connection) and output.size + held_size < batch_size {
     line = lines.read_line(edit connection) catch :too_long { return :line_too_long }
     input = protocol.parse(line) else return :bad_request
-    if held.is_empty() and input is :request(request) {
+    if held.updates.is_empty() and input is :request(request) {
       if answer(edit session, request) is some(reply) { output.add(reply.line()) }
     } else {
       held.push(input)
@@ -122,15 +136,15 @@ fn search_during(
 // Answers in the order sent. `outcomes` has a reply for each of the updates.
 fn answer_held(
   edit session: Session,
-  take held: List<Input>,
+  take requests: List<Request?>,
   take outcomes: List<Reply>,
   edit output: Text,
 ) {
   var replies = Deque.of(outcomes)
-  for input in take held {
-    reply = match take input {
-      :request(request) => answer(edit session, request) else continue
-      :update(_) => replies.pop_front() else panic("each update has a reply")
+  for held in take requests {
+    reply = match take held {
+      some(request) => answer(edit session, request) else continue
+      none => replies.pop_front() else panic("each update has a reply")
     }
 
     output.add(reply.line())
@@ -146,8 +160,7 @@ fn answer(edit session: Session, take request: Request) -> Reply? {
 
 // Saves the updates together, so that a client can send them faster than the disk syncs. If they
 // may or may not have been saved, no reply would be true, so the connection ends.
-fn save_updates(held: [Input], save: fn([Update]) -> List<Reply>?) -> List<Reply> {
-  updates = held.filter_map(input => if input is :update(update) { some(update) } else { none })
+fn save_updates(updates: [Update], save: fn([Update]) -> List<Reply>?) -> List<Reply> {
   if listener.is_draining() { return updates.map(update => shutting_down(update.id)) }
 
   save(updates) else fail EndReason.aborted
