@@ -103,16 +103,22 @@ pub fn Rates.save(self, updates: [Update]) -> List<Reply>? {
     saved_state.Database.change returned _
   }
 
-  if @memory_for(updates) is some(reservation) { return @save_together(updates, reservation) }
+  // They're saved together if there's memory for that, and otherwise in ever smaller groups.
+  var replies = List<Reply>(), group_size: Size = updates.size, has_refused = false
+  while replies.size < updates.size {
+    group = updates[replies.size..].first_items(group_size)
+    if @memory_for(group) is some(reservation) {
+      replies.append(try @save_together(group, reservation))
+    } else if group.size > 1 {
+      group_size = group.size / 2
+    } else {
+      replies.append(not_saved(group))
+      has_refused = true
+    }
+  }
 
-  // Some of them may still fit alone.
-  Log.line("memory is short, so updates may be refused")
-  var replies = List<Reply>()
-  for one in updates.chunks(1) {
-    replies.append(match @memory_for(one) {
-      some(reservation) => try @save_together(one, reservation)
-      none => not_saved(one)
-    })
+  if has_refused {
+    Log.line("couldn't save an update: there's no memory for it")
   }
 
   replies
