@@ -3,6 +3,7 @@ import json
 import tasks
 import server/scenarios { checkpoint, kill, power_loss, send_sigterm, set_disk_fault, write_bytes }
 import ./main
+import ./samples { send_and_close }
 
 with scenarios
 
@@ -26,7 +27,11 @@ fn with_server(scenario: fn()) {
 fn write_lines(connection: Str, lines: [Str], patience: Duration = 1s) -> List<Reply> {
   text =
     write_bytes(connection, lines.map(line => "{line}\n").join(""), patience).bytes().utf8_lossy()
-  text.lines().map(line => json.try_decode<Reply>(line) else panic("that's not a reply"))
+  text.lines().map(line => decode(line))
+}
+
+fn decode(line: Str) -> Reply {
+  json.try_decode<Reply>(line) else panic("that's not a reply")
 }
 
 // Sends lines, and describes the replies in a few words each.
@@ -178,6 +183,16 @@ test "a folder that has taken no update suits a new file, and is then tied to th
     send_sigterm()
     expect failed_start(arguments()) == [2]
     expect failed_start(arguments("missing.json")) == [2]
+  })
+}
+
+fn send_last(text: Str) -> Text { describe(send_and_close(text).map(line => decode(line))) }
+
+test "a last request needs no newline if the client closes its sending side" {
+  with_server(() => {
+    expect send_last(cheaper_twin()) == "updated v1"
+    expect send_last(cheaper_twin().trim_suffix("}")) == "closing bad_request"
+    expect send_last(family()) == once_cheaper
   })
 }
 
