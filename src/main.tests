@@ -4,7 +4,7 @@ import tasks
 import server/scenarios { checkpoint, send_sigterm, wait, write_bytes }
 import ./hotel
 import ./protocol { Reply }
-import ./samples { hotel_with, reprice, room }
+import ./samples { hotel_with, reprice, room, send_and_close }
 
 with scenarios
 
@@ -319,6 +319,61 @@ test "the server doesn't start with a bad file of hotels" {
     since = checkpoint()
     scenarios.start(arguments.map(word => "{word}"))
     expect since.exit_codes() == [2]
+  })
+}
+
+// ## The last line
+
+data LastLine { kind: u8, cut: u8?, past_limit: u8?, has_cr: Bool }
+
+fn LastLine.spelled(self) -> Text {
+  requests: List<Text> = [search("a"), search("a", guests: "9"), update("u", 5), " ", "\r"]
+  var text = copy requests[Int(@kind) % requests.size]
+  if @cut is some(size) { text.truncate(Int(size) + 1) }
+  if @past_limit is some(extra) { text = text.pad_end(longest_line - 1 + Int(extra) % 4) }
+  if @has_cr { text + "\r" } else { text }
+}
+
+test "whatever is left at a close is treated as if a newline had followed" (
+  earlier: u8,
+  last: LastLine,
+) {
+  count = Int(earlier) % 3 * 100
+  text = (update("early", 1) + "\n").repeat(count) + last.spelled()
+  with_server(hotels_at([10]), () => {
+    replies = send_and_close(text)
+    expect replies.size > count and replies == send_and_close(text + "\n")
+  })
+}
+
+test "a last request with no newline doesn't wait for an open search" {
+  with_server(many_hotels(), () => {
+    replies = describe(send_and_close(search("a") + "\n" + `{"type":"cancel","id":"a"}`))
+    expect replies.last() == "a canceled" and replies.size < many / 2
+  })
+}
+
+test "an unfinished line isn't acted on while it may go on, or at a timeout or a shutdown" {
+  with_updates(hotels_at([10]), () => {
+    opening = each("", search("a") + "\n")
+    expect not finish("site", "", opening + update("u", 5)).has("u updated 1")
+    if each(true, false) {
+      wait(61s)
+      expect finish("site", "", "") == ["idle"]
+    } else {
+      send_sigterm()
+      expect not finish("site", "", "").has("u updated 1")
+      scenarios.start([])
+    }
+
+    expect describe(send("other", [search("a")]))[0] == "a offer 20"
+  })
+}
+
+test "a browser's request is closed with no reply, and its body isn't acted on" {
+  with_updates(hotels_at([10]), () => {
+    expect send_and_close("POST / HTTP/1.1\r\nHost: x\r\n\r\n" + update("u", 5)).is_empty()
+    expect describe(send("other", [search("a")]))[0] == "a offer 20"
   })
 }
 

@@ -6,12 +6,13 @@ PROGRAM is the server's path, and PORT is a free port.
 import json
 import random
 import socket
+import struct
 import time
 from collections import Counter
 from itertools import takewhile
 
-from run import HOTELS, Client, day, search
-from updates import NEW_YEAR, serving, update, write_hotels_with
+from run import HOTELS, PORT, Client, day, search
+from updates import NEW_YEAR, quote, serving, update, write_hotels_with
 
 CUT = update(["h0"], 5, room="r")
 LONGEST_LINE = 131_072
@@ -117,6 +118,19 @@ def a_year_of_nightly_prices_is_one_update():
         assert list(replies_to(padded(march, 131_073))) == [{"type": "closing", "reason": "line_too_long"}]
 
 
+@serving("reset")
+def an_unfinished_line_isnt_acted_on_at_a_reset():
+    for count in [0, 1, 1000]:
+        for size in [0, 70_000, LONGEST_LINE]:
+            for pause in [0, 0.002, 0.1]:
+                with socket.create_connection(("127.0.0.1", PORT)) as client:
+                    client.setsockopt(socket.SOL_SOCKET, socket.SO_LINGER, struct.pack("ii", 1, 0))
+                    client.sendall(lines(*searches(count, 365)) + padded(CUT, size)[:-1])
+                    time.sleep(pause)
+    time.sleep(0.5)
+    assert quote(Client())[0] == 0
+
+
 if __name__ == "__main__":
     write_flat_file()
     for trial in [
@@ -124,6 +138,7 @@ if __name__ == "__main__":
         cancels_before_the_close_wait_for_no_search,
         every_request_is_taken_promptly_whether_or_not_a_close_follows,
         a_year_of_nightly_prices_is_one_update,
+        an_unfinished_line_isnt_acted_on_at_a_reset,
     ]:
         started = time.monotonic()
         trial()
