@@ -36,7 +36,6 @@ None.
 - Turns are equal in number and not in time, though starting a search costs as much as about a hundred turns.
 - A settled search keeps its place among the 128 until it's done or canceled.
 - The server admits connections as if each took 16 MB, though 10,000 open searches of a year take about 120 MB. When memory runs out, such connections are reset with no `closing`.
-- A client that closes its sending side still gets the replies to its open searches. A last line with no newline is dropped, with no reply.
 - A client that reads none of its replies for 60 s is reset, with no `closing`. Until then the server takes in 4 MiB more from it, or at most a thousandth of the memory limit once it has sent an update.
 - With STET_UNKNOWN_KEYS=warn, an unknown field in the file is only logged, so a misspelled restriction isn't applied.
 - After SIGTERM, open searches have about 3 s to finish. A connection that still has one is then reset.

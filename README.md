@@ -39,6 +39,8 @@ Each message is one line of JSON, with a `type`, and ends in a newline. Amounts 
 
 Replies to different searches are interleaved, and each has its search's `id`.
 
+A client that closes its sending side still gets all of its replies, and any bytes after its last newline are treated as if a newline had followed. An unfinished line is never acted on otherwise.
+
 ## The file of hotels
 sample/hotels.json shows every field but `included_adults` and `cots_under`. The server won't start if the file has an unknown field, a repeated id or a value out of range. All hotels use one currency, and each range of dates includes both `first` and `last`.
 

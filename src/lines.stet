@@ -1,5 +1,5 @@
-// Reads a connection's lines, and keeps track of whether its client has closed its sending side.
-import server/listener { Connection }
+// Reads a connection's lines. The last one needs no newline if the client closes its sending side.
+import server/listener { Connection, EndReason }
 
 const max_line_size = 128 << 10
 
@@ -9,19 +9,30 @@ pub type Reader { has_ended: Bool = false }
 pub fn Reader.new() -> Reader { Reader {} }
 
 // Returns whether `read_line` would return or fail without waiting.
-pub fn has_line(connection: Connection) -> Bool {
-  connection.buffered().has('\n') or is_full(connection)
+pub fn Reader.has_line(self, connection: Connection) -> Bool {
+  connection.buffered().has('\n')
+    or is_full(connection)
+    or (@has_ended and connection.buffered_size() > 0)
 }
 
 // Whether the buffer has more than the longest line and a CR.
 fn is_full(connection: Connection) -> Bool { connection.buffered_size() > max_line_size + 1 }
 
-pub fn read_line(edit connection: Connection) -> List<u8> { connection.read_line(max_line_size) }
+pub fn Reader.read_line(self, edit connection: Connection) -> List<u8> {
+  if not @has_ended or connection.buffered().has('\n') {
+    return connection.read_line(max_line_size)
+  }
+
+  var line = connection.read_some(max_line_size + 2)
+  if line.ends_with("\r") { _ = line.pop() }
+  if line.size > max_line_size { fail EndReason.too_long }
+  line
+}
 
 // Returns false if there will be no more lines.
 pub fn Reader.wait_for_line(edit self, edit connection: Connection) -> Bool {
-  while not @has_ended and not has_line(connection) { @receive(edit connection) }
-  has_line(connection)
+  while not @has_ended and not @has_line(connection) { @receive(edit connection) }
+  @has_line(connection)
 }
 
 // Takes in what has arrived, without waiting. `Connection.wait_for` won't do for this, since it

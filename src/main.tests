@@ -370,6 +370,20 @@ test "an unfinished line isn't acted on while it may go on, or at a timeout or a
   })
 }
 
+test "a shutdown answers a last update that's being saved" {
+  with_updates(hotels_at([10]), () => {
+    scenarios.set_disk_fault(:slow(400ms))
+    (replies, _) = tasks.all(
+      () => describe(send_and_close(update("u", 5))),
+      () => {
+        wait(100ms)
+        send_sigterm()
+      },
+    )
+    expect replies == ["u updated 1"]
+  })
+}
+
 test "a browser's request is closed with no reply, and its body isn't acted on" {
   with_updates(hotels_at([10]), () => {
     expect send_and_close("POST / HTTP/1.1\r\nHost: x\r\n\r\n" + update("u", 5)).is_empty()

@@ -42,7 +42,7 @@ pub fn handle_connection(
     }
 
     var output = "", held = Held {}
-    problem = read_requests(edit connection, edit session, edit output, edit held)
+    problem = read_requests(edit connection, reader, edit session, edit output, edit held)
     if not held.updates.is_empty() {
       max_unread = min(max_unread, memory.safe_input_size())
       outcomes = search_during(
@@ -82,13 +82,14 @@ fn Held.push(edit self, take input: Input) {
 // From the first update on it only adds them to `held`, since they have to wait for the disk.
 fn read_requests(
   edit connection: Connection,
+  reader: lines.Reader,
   edit session: Session,
   edit output: Text,
   edit held: Held,
 ) -> ClosingReason? {
   var held_size = 0
-  while lines.has_line(connection) and output.size + held_size < batch_size {
-    line = lines.read_line(edit connection) catch :too_long { return :line_too_long }
+  while reader.has_line(connection) and output.size + held_size < batch_size {
+    line = reader.read_line(edit connection) catch :too_long { return :line_too_long }
     input = protocol.parse(line) else return :bad_request
     if held.updates.is_empty() and input is :request(request) {
       if answer(edit session, request) is some(reply) { output.add(reply.line()) }
