@@ -65,6 +65,32 @@ test "an invalid search is refused, and the connection carries on" {
   })
 }
 
+test "a city is found with a curly apostrophe, or with other spaces" {
+  cities: List<(hotel.Name, hotel.Name)> = [("a", "L'Aquila"), ("b", "L’Aquila"), ("c", "New York")]
+  inn = hotel_with([room("r", 2, 10_000, available: 50)])
+  hotels = cities.map(((id, city)) => hotel.Hotel { ..inn, id, city })
+  with_server(json.encode(catalog.File { hotels }), () => {
+    for city in ["L'Aquila", `l\u2019aquila`, `L\u2018Aquila`] {
+      expect offers_for_a_night(city) == ["a 10000", "b 10000"]
+    }
+
+    for city in [`New\u0020\u0020York`, `New\u00a0York`, `NEW\t\u202fYORK`] {
+      expect offers_for_a_night(city) == ["c 10000"]
+    }
+
+    for city in ["LAquila", "L Aquila", "NewYork"] { expect offers_for_a_night(city).is_empty() }
+  })
+}
+
+fn offers_for_a_night(city: Str) -> List<Text> {
+  lines = send("site", [search("s", city).replace(`"nights":2`, `"nights":1`)])
+  expect describe(lines).has("s settled")
+  lines.filter_map(line => {
+    some(:offer(made)) = json.try_decode<Reply>(line) else return none
+    some("{made.offer.hotel} {made.offer.price}")
+  })
+}
+
 test "a line that isn't a request closes the connection" {
   with_server(hotels_at([9000]), () => {
     reply = write_bytes("site", "hello\n", 1s)
