@@ -95,6 +95,54 @@ test "a city isn't taken for one with another letter or accent" {
   }
 }
 
+// Unicode's White_Space, written out so that the tests don't share the code's idea of it.
+const spaces = "\t\n\u{b}\u{c}\r \u{85}\u{a0}\u{1680}\u{2000}\u{2001}\u{2002}\u{2003}\u{2004}"
+  + "\u{2005}\u{2006}\u{2007}\u{2008}\u{2009}\u{200a}\u{2028}\u{2029}\u{202f}\u{205f}\u{3000}"
+
+const apostrophes = "'’‘"
+
+// One way to type an apostrophe, or a run of spaces.
+data Typing { first: u8, more: List<u8> }
+
+fn Typing.spelled(self, is_space: Bool) -> Text {
+  choices = if is_space { spaces.char_list() } else { apostrophes.char_list() }
+  picks = [@first][..] + @more.first_items(if is_space { 3 } else { 0 })
+  picks.map(at => "{choices[Int(at) % choices.size]}").join("")
+}
+
+data Joint { is_space: Bool, asked: Typing, listed: Typing, next_word: u8 }
+
+test "a city is found however its apostrophes and spaces are typed" (joints: List<Joint>) {
+  words = ["", "d", "York", "İzmir", "Νέα", "São", "\u{301}"]
+  var asked = "", listed = ""
+  for joint in joints.first_items(10) {
+    word = words[Int(joint.next_word) % words.size]
+    asked.add(joint.asked.spelled(joint.is_space) + word)
+    listed.add(joint.listed.spelled(joint.is_space) + word)
+  }
+
+  expect finds("L{asked}", "L{listed}")
+}
+
+test "no other character counts as an apostrophe or a space, or as nothing" {
+  cities: List<Name> = ["a'b", "a b", "ab"]
+  hotels = Catalog(File { hotels: cities.map(city => Hotel { id: city, city, rooms: [] }) })
+  for code in 0..0x10000 {
+    character = Char.of(u32(code)) else continue
+    found = hotels.hotels_in("a{character}b").map(each => each.id).join(",")
+    expect found
+      == if apostrophes.contains("{character}") {
+        "a'b"
+      } else if spaces.contains("{character}") {
+        "a b"
+      } else {
+        ""
+      }
+  }
+
+  for city in ["a’'b", "a' b", "a \u{301} b"] { expect hotels.hotels_in(city).is_empty() }
+}
+
 test "a file that's ambiguous or out of range is refused" {
   expect complaint("baixa", "alfama").contains("two hotels")
   expect complaint("single", "double").contains("two rooms")
