@@ -27,11 +27,9 @@ None.
 - A child under the hotel's `cots_under` gets a cot even if the room has an empty bed.
 - If the cots don't divide evenly among an offer's rooms, the first rooms have one more.
 - Of two offers at one price, the one that was sent first ranks higher. Hotels with equal floors are priced in the file's order.
-- Spaces around a city's name don't count. Nor does the dot on an i or an accent on a Greek letter, since those change with the case. Other accents do, so "Sao Paulo" isn't São Paulo.
-- An unknown city isn't an error. Its search is settled with no results.
 - The server doesn't look at today's date, so it prices a stay in the past if the file has rates for it.
 - A quote holds no room, so two searches can be offered the same last one.
-- An age is 0 to 130, an amount in the file is at most 10,000,000,000, and a name is 1 to 200 bytes.
+- An age is 0 to 130, an amount in the file is at most 10,000,000,000, and a name is 1 to 200 bytes as it's typed, with all of its spaces.
 - On a connection, 128 searches run at a time, and the rest start in the order that they came. They take turns, a hotel at a time, and one that starts joins at the back.
 - Turns are equal in number and not in time, though starting a search costs as much as about a hundred turns.
 - A settled search keeps its place among the 128 until it's done or canceled.

@@ -24,7 +24,7 @@ Each message is one line of JSON, with a `type`, and ends in a newline. Amounts 
 
 | Request | Fields |
 |-|-|
-| `search` | `id` is your name for it. `city` may be in any case. `check_in` is a date, and `nights` is 1 to 365. `guests` lists 1 to 50 ages, and at least one has to be an adult's, 18 or over. `top` is how many of the cheapest results to settle, and is 1 if it's left out. |
+| `search` | `id` is your name for it. `city` may be spelled in any of the ways below. `check_in` is a date, and `nights` is 1 to 365. `guests` lists 1 to 50 ages, and at least one has to be an adult's, 18 or over. `top` is how many of the cheapest results to settle, and is 1 if it's left out. |
 | `cancel` | `id`. It's ignored if that search isn't open. |
 | `update` | `id`, which is only repeated in the reply, and one or more `changes`. See "Changing rates" below. |
 
@@ -40,6 +40,14 @@ Each message is one line of JSON, with a `type`, and ends in a newline. Amounts 
 Replies to different searches are interleaved, and each has its search's `id`.
 
 A client that closes its sending side still gets all of its replies, and any bytes after its last newline are treated as if a newline had followed. An unfinished line is never acted on otherwise.
+
+Two spellings are the same city, in a search and in the file alike, if they differ only in:
+- case, along with the dot on an i and the accents on Greek letters, which change with the case
+- whether an accented letter is typed as one character or two
+- ’ (U+2019) or ‘ (U+2018) for the plain apostrophe
+- Unicode white space around the name, or the kind and amount of it between words
+
+**Any other spelling finds no hotels,** and its search is settled with no results. So `Sao Paulo` isn't `São Paulo`, and `LAquila`, `L Aquila` and `NewYork` aren't `L'Aquila` or `New York`.
 
 ## The file of hotels
 sample/hotels.json shows every field but `included_adults` and `cots_under`. The server won't start if the file has an unknown field, a repeated id or a value out of range. All hotels use one currency, and each range of dates includes both `first` and `last`.

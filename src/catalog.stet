@@ -130,20 +130,29 @@ pub fn Catalog.room(self, hotel_id: Str, room_id: Str) -> read RoomType? {
   (try @hotel(hotel_id)).rooms.first_where(room => room.id == room_id)
 }
 
-// Names that differ only in case have one key. `unicode.name_key` misses two ways of writing
-// capitals: Turkish pairs i with İ and ı with I, and Greek leaves off the accents.
+// Names that differ only in case, in curly apostrophes or in the kind and number of spaces between
+// words have one key. `unicode.name_key` misses two ways of writing capitals: Turkish pairs i with
+// İ and ı with I, and Greek leaves off the accents.
 fn city_key(city: Str) -> Text {
   var key = "", letter: Char = ' '
   for c in unicode.nfd(unicode.name_key(city)).chars {
     if unicode.category(c) is not :nonspacing_mark {
-      letter = if c == 'ı' { 'i' } else { c }
-      key.push_char(letter)
+      letter = plain(c)
+      if not (letter == ' ' and key.ends_with(" ")) { key.push_char(letter) }
     } else if unicode.script(letter) is not :greek and not (letter == 'i' and c == dot_above) {
       key.push_char(c)
     }
   }
 
   key
+}
+
+fn plain(c: Char) -> Char {
+  match c {
+    'ı' => 'i'
+    '’' | '‘' => '\''
+    else => if c.is_space() { ' ' } else { c }
+  }
 }
 
 // ## For the claims alone
