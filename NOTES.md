@@ -1,7 +1,7 @@
 # Notes
 
 ## Open questions about the spec
-None.
+- Should searches be cut off sooner when memory is short? Updates stop at 76% of the limit, but other connections' searches can still take the server to about 84%. There the runtime ends any connection that needs memory, even just to read an update, which would break rule 13. The ticket keeps the rule on searches as it was, so they're left alone.
 
 ## Rules that must always hold
 1. An offer has a bed for each of my guests on each of my nights, exactly once. A cot is the bed of the child in it.
@@ -16,6 +16,9 @@ None.
 10. A refused update changes nothing.
 11. A child in a cot never makes my party need more rooms or larger ones.
 12. A hotel without `cots_under` gives every guest a bed, so cots change none of its rooms or prices.
+13. An update that the server has no memory for is refused as `not_saved`, changes nothing, and leaves my connection open.
+14. Closing my sending side never delays a request, or drops one in silence.
+15. A curly apostrophe, or the kind or number of spaces between words, never changes which hotels I'm offered.
 
 ## Other rules that a user would notice
 - The free night is every Nth night of the stay, such as the 4th and the 8th, and not the cheapest.
@@ -38,7 +41,7 @@ None.
 - With STET_UNKNOWN_KEYS=warn, an unknown field in the file is only logged, so a misspelled restriction isn't applied.
 - After SIGTERM, open searches have about 3 s to finish. A connection that still has one is then reset.
 - If the disk can't take an update and nothing was saved, as when the disk or memory is full, the update is refused as `not_saved`. If the server can't tell, it drops the connection with no reply, since a refusal might be untrue.
-- Memory is full for an update if the hotels that it copies would take the server past about three quarters of its limit (STET_MEMORY). So a small update may be taken where a large one isn't.
+- Memory is full for an update if the hotels that it copies would take the server past about three quarters of its limit (STET_MEMORY), or if saving it takes over a connection's 256 MB. So a small update may be taken where a large one isn't.
 - An update that changes no value is a new version too.
 - A connection's updates are applied and answered in the order sent. An update never cancels a search or waits for one to finish.
 - A search takes the newest version when it starts to run. So one that waits in line may include updates that were sent after it.

@@ -34,7 +34,7 @@ Each message is one line of JSON, with a `type`, and ends in a newline. Amounts 
 | `settled` | `top` lists the cheapest offers, all of which have been sent. None of the `unfinished` hotels can beat them, though one may tie. It comes once, before `done`, even if there are no offers, and has the same `version` as they do. |
 | `done`, `canceled` | The search's last message. Its `id` can then be used again. Offers that were already on their way still arrive before `canceled`. |
 | `updated` | The update would now survive a crash, and its rates are `version`. |
-| `refused` | The request wasn't taken, and no open search or rate is affected. `reason` is `invalid`, `duplicate_id`, `busy` (10,000 searches are open on this connection), `shutting_down`, `read_only` (an update without `--updates`) or `not_saved` (an update that couldn't be saved, as on a full disk), and `message` says more. |
+| `refused` | The request wasn't taken, and no open search or rate is affected. `reason` is `invalid`, `duplicate_id`, `busy` (10,000 searches are open on this connection), `shutting_down`, `read_only` (an update without `--updates`) or `not_saved` (an update that couldn't be saved, as when the disk or memory is full), and `message` says more. |
 | `closing` | The connection is ending, with any open searches. `reason` is `bad_request` (a line that isn't JSON with an `id` of 1 to 200 bytes), `line_too_long` (over 128 KiB, which is 131,072 bytes without the newline), `idle` (60 s), `full` or `shutting_down`. |
 
 Replies to different searches are interleaved, and each has its search's `id`.
@@ -74,9 +74,9 @@ A search first finds each hotel's *floor*, a price that it can't go below, witho
 
 With 500 hotels of six room types, a typical search was settled in 2 to 6 ms and done in 6 to 12 ms, depending on whether rates change weekly or nightly. Fifty guests for a year took under half a second. A connection is served by one core, so open several to use more.
 
-An update copies the hotels that it changes, and shares the rest with the version before (src/catalog.stet). A search keeps the hotels that it started with. The folder holds the latest rates of each room that has had a change (src/saved.stet).
+An update copies the hotels that it changes, and shares the rest with the version before (src/catalog.stet). A search keeps the hotels that it started with. The folder holds the latest rates of each room that has had a change (src/saved.stet). Memory for those copies is set aside first, and an update that would leave too little is refused (src/memory.stet).
 
-With 400 nightly rates for each of those rooms, a small update was answered in about 1.5 ms, and a search took 7 ms alone or 8 ms beside 100 updates a second. Memory leveled off at 200 MB once every room had been changed, from 100 MB. Each change writes about 13 KB to disk. **Send updates without waiting for each reply,** since those that arrive together are saved together. With every core saturated by searches, a client that waited got only 50 a second through, and one that didn't kept up with 100.
+With 400 nightly rates for each of those rooms, a small update was answered in about 1.5 ms, and a search took 7 ms alone or 8 ms beside 100 updates a second. Memory leveled off at 200 MB once every room had been changed, from 100 MB. Each change writes about 13 KB to disk, and a full line of 1,600 took 0.15 s. **Send updates without waiting for each reply,** since those that arrive together are saved together. With every core saturated by searches, a client that waited got only 50 a second through, and one that didn't kept up with 100.
 
 ## What's proved
 src/terms.stet says which bookings a hotel would take and what each costs, following "The file of hotels" above. It calls none of the pricing code, and the claims about offers are measured against it, for any hotels and any party.
@@ -118,7 +118,8 @@ These proofs cover working out the new rates. **It's only tested that a valid up
 - Which spellings of a city count as the same.
 - Reading the file and requests, refusing those with a missing field or a value out of range, and writing replies. test/run.py compares the built server's offers with the file that it read.
 - Which `reason` a refusal gives, and which change it names.
-- All that touches the socket (src/talk.stet): passing requests and replies on promptly and in order, slow clients, a full server, closing and shutting down.
+- All that touches the socket (src/talk.stet and src/lines.stet): passing requests and replies on promptly and in order, the longest line, a last line with no newline, slow clients, a full server, closing and shutting down. test/lines.py tries half-closes and resets on real sockets.
+- That an update is refused when memory is full, and its connection goes on. test/memory.py fills the built server's memory in several ways.
 - That a change to an unknown hotel is refused, that `not_saved` means that nothing was saved, and that a connection's updates are answered in order.
 - That a search starts with the newest version, and that a restart brings back the same rates and notices a changed file. Those tests include kills, power failures, a full or failing disk, and clients that act at once. test/updates.py tries the built server at full size, and watches its memory.
 - That the notice comes early, and that a short search ends before a long one that's running beside it.
