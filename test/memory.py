@@ -10,7 +10,7 @@ from concurrent.futures import ThreadPoolExecutor
 from contextlib import suppress
 
 from run import HOTELS, Client, day, search
-from updates import NEW_YEAR, quote, serving, write_hotels
+from updates import NEW_YEAR, quote, save, serving, write_hotels
 
 ROOMS = [(hotel, room) for hotel in range(HOTELS) for room in range(6)]
 MOST_CHANGES = 1400  # about as many as fit in a line
@@ -99,6 +99,16 @@ def an_update_that_fits_is_taken_beside_one_that_doesnt():
         check_rates(client, taken)
 
 
+def updates_that_fit_are_taken_from_several_clients_at_once():
+    """Memory is about two thirds full, and these updates add nothing to it."""
+    def keep_cutting(hotel):
+        client = Client()
+        return [save(client, cut([(hotel, 0)])) for _ in range(2000)]
+
+    with serving("at-once", STET_MEMORY="150M"), ThreadPoolExecutor(4) as pool:
+        assert sorted(sum(pool.map(keep_cutting, range(4)), [])) == [[i + 1] for i in range(8000)]
+
+
 def fill_with_old_versions(stalled, searches):
     taken = {}
     while len(taken) == len(stalled) * HOTELS:
@@ -163,6 +173,7 @@ if __name__ == "__main__":
         updates_have_filled_memory,
         stalled_clients_have_filled_memory,
         an_update_that_fits_is_taken_beside_one_that_doesnt,
+        updates_that_fit_are_taken_from_several_clients_at_once,
         searches_have_taken_most_of_what_updates_left,
         every_update_is_answered_truly_whatever_fills_memory,
     ]:
