@@ -10,11 +10,16 @@ fn limit() -> Size { Size(runtime.read(:memory_limit) else Size.max_items()) }
 // searches may be keeping the hotels that it replaced.
 pub fn set_aside(bytes: Size) -> Reservation? {
   reservation = try runtime.reserve(bytes)
-
-  // The runtime grants up to 90%, counting what other connections have set aside.
-  _margin = try runtime.reserve(limit() / 7, is_lasting: false)
-  reservation
+  if Margin.is_free() { reservation } else { none }
 }
+
+// It's locked, or cores that asked at once would count each other's margins as taken.
+locked port Margin = Probe { is_free }
+default Margin = Probe {}
+type Probe {}
+
+// The runtime grants up to 90%, counting what every connection has set aside.
+fn Probe.is_free(edit self) -> Bool { runtime.reserve(limit() / 7, is_lasting: false) is not none }
 
 // How much input a connection can buffer, and still not be ended once updates have filled memory.
 pub fn safe_input_size() -> Size { limit() / 1000 }
