@@ -1,8 +1,5 @@
 # Notes
 
-## Open questions about the spec
-- Should searches be cut off sooner when memory is short? Updates stop at 76% of the limit, but other connections' searches can still take the server to about 84%. There the runtime ends any connection that needs memory, even just to read an update, which would break rule 13. The ticket keeps the rule on searches as it was, so they're left alone.
-
 ## Rules that must always hold
 1. An offer has a bed for each of my guests on each of my nights, exactly once. A cot is the bed of the child in it.
 2. No child is in a room without an adult.
@@ -37,6 +34,7 @@
 - Turns are equal in number and not in time, though starting a search costs as much as about a hundred turns.
 - A settled search keeps its place among the 128 until it's done or canceled.
 - The server admits connections as if each took 16 MB, though 10,000 open searches of a year take about 120 MB. When memory runs out, such connections are reset with no `closing`.
+- Searches aren't cut off to keep room for updates. If they use up the rest of memory, a connection that only sends updates may be reset too.
 - A client that reads none of its replies for 60 s is reset, with no `closing`. Until then the server takes in 4 MiB more from it, or at most a thousandth of the memory limit once it has sent an update.
 - With STET_UNKNOWN_KEYS=warn, an unknown field in the file is only logged, so a misspelled restriction isn't applied.
 - After SIGTERM, open searches have about 3 s to finish. A connection that still has one is then reset.
