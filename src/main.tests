@@ -3,48 +3,18 @@ import json
 import tasks
 import server/scenarios { checkpoint, send_sigterm, wait, write_bytes }
 import ./hotel
-import ./protocol { Reply }
-import ./samples { hotel_with, reprice, room, send_and_close }
+import ./replies { decode, describe }
+import ./samples { hotel_with, room }
+import ./scenes {
+  arguments, begin, cancel, change, exchange, failed_start, finish, hotels_at, many, many_hotels,
+  search, send, send_and_close, set_price, update, with_file, with_server, with_updates,
+}
 
 with scenarios
 
-const arguments = ["--listen", "127.0.0.1:8090", "--hotels", "hotels.json"]
-
-// A file of hotels in Lisbon, named h0, h1 and so on, whose double rooms have these prices.
-fn hotels_at(prices: [hotel.Cents]) -> Text {
-  hotels = List.filled_by(prices.size, i => hotel_with([room("double", 2, prices[i])], id: "h{i}"))
-  json.encode(catalog.File { hotels })
-}
-
-fn with_server(file: Str, scenario: fn()) {
-  scenarios.run(main, settings: arguments, files: [("hotels.json", file.bytes)], scenario)
-}
-
-fn with_updates(file: Str, scenario: fn()) {
-  words = arguments[..] + ["--updates", "updates"]
-  scenarios.run(main, settings: words, files: [("hotels.json", file.bytes)], scenario)
-}
-
-// Sends lines on the named connection, which stays open, and returns the lines that come back.
-fn send(connection: Str, lines: [Str]) -> List<Text> {
-  reply = write_bytes(connection, lines.map(line => "{line}\n").join(""), 1s)
-  reply.bytes().utf8_lossy().lines().map(line => "{line}")
-}
-
-// A request for two nights from the 1st of March.
-fn search(id: Str, city: Str = "Lisbon", guests: Str = "40,38") -> Text {
-  `{"type":"search","id":"`
-    + id
-    + `","city":"`
-    + city
-    + `","check_in":"2027-03-01","nights":2,"guests":[`
-    + guests
-    + "]}"
-}
-
 test "a search gets a full price from each hotel in its city" {
   with_server(hotels_at([9000]), () => {
-    expect send("site", [search("a", city: "LISBON")]) == [
+    expect exchange("site", search("a", city: "LISBON") + "\n").lines() == [
       `{"type":"offer","id":"a","version":0,"offer":{"hotel":"h0","price":18000,"rooms":[`
         + `{"room":"double","guests":[0,1],"cots":0,"nights":[`
         + `{"date":"2027-03-01","amount":9000,"free":false},`
@@ -57,7 +27,8 @@ test "a search gets a full price from each hotel in its city" {
 
 test "an invalid search is refused, and the connection carries on" {
   with_server(hotels_at([9000]), () => {
-    expect send("site", [search("a", guests: "9"), search("b", city: "Atlantis")]) == [
+    requests = search("a", guests: "9") + "\n" + search("b", city: "Atlantis") + "\n"
+    expect exchange("site", requests).lines() == [
       `{"type":"refused","id":"a","reason":"invalid","message":"\"guests\": must include an adult"}`,
       `{"type":"settled","id":"b","version":0,"top":[],"unfinished":0}`,
       `{"type":"done","id":"b"}`,
@@ -83,10 +54,10 @@ test "a city is found with a curly apostrophe, or with other spaces" {
 }
 
 fn offers_for_a_night(city: Str) -> List<Text> {
-  lines = send("site", [search("s", city).replace(`"nights":2`, `"nights":1`)])
-  expect describe(lines).has("s settled")
-  lines.filter_map(line => {
-    some(:offer(made)) = json.try_decode<Reply>(line) else return none
+  replies = send("site", [search("s", city, nights: 1)])
+  expect describe(replies).has("s settled")
+  replies.filter_map(reply => {
+    :offer(made) = reply else return none
     some("{made.offer.hotel} {made.offer.price}")
   })
 }
@@ -106,47 +77,14 @@ test "a shutdown doesn't wait for an idle client" {
     send_sigterm()
     expect since.exit_codes() == [0]
     expect checkpoint().at - since.at < 1000
-    expect send("site", []) == [`{"type":"closing","reason":"shutting_down"}`]
+    expect exchange("site", "").lines() == [`{"type":"closing","reason":"shutting_down"}`]
   })
-}
-
-// Describes each reply in a few words, as in "a offer 200".
-fn describe(lines: [Text]) -> List<Text> {
-  lines.map(line => match json.try_decode<Reply>(line) else panic("that's not a reply") {
-    :offer(made) => "{made.id} offer {made.offer.price}"
-    :settled(notice) => "{notice.id} settled"
-    :done(ending) => "{ending.id} done"
-    :canceled(ending) => "{ending.id} canceled"
-    :updated(taken) => "{taken.id} updated {taken.version}"
-    :refused(refused) => "{refused.id} {refused.reason.name}"
-    :closing(closing) => closing.reason.name
-  })
-}
-
-// The simulated network holds about 600 offers, so a search of this many stays open until it's
-// read.
-const many = 2000
-
-fn many_hotels() -> Text { hotels_at(List.filled_by(many, i => hotel.Cents(many - i))) }
-
-// Sends text without waiting for replies, and gives the server time to fill the network with them.
-// Returns any that were read.
-fn begin(connection: Str, text: Str) -> Text {
-  reply = write_bytes(connection, text, 0s)
-  wait(100ms)
-  reply.bytes().utf8_lossy()
-}
-
-// Sends more text after `begin`, and describes all of the replies.
-fn finish(connection: Str, beginning: Str, text: Str) -> List<Text> {
-  all = beginning + write_bytes(connection, text, 1s).bytes().utf8_lossy()
-  describe(all.lines().map(line => "{line}"))
 }
 
 test "a caller cancels the rest once the top result is settled" {
   with_server(many_hotels(), () => {
     beginning = begin("site", search("a") + "\n")
-    replies = finish("site", beginning, `{"type":"cancel","id":"a"}` + "\n")
+    replies = finish("site", beginning, cancel("a") + "\n")
     expect replies[..3] == ["a offer 2", "a settled", "a offer 4"]
     expect replies.last() == "a canceled" and replies.size < many / 2
   })
@@ -165,7 +103,7 @@ test "searches in line behind the 128 can be canceled, and their ids used again"
   with_server(hotels_at(List.filled_by(20, i => hotel.Cents(i + 1))), () => {
     // The network fills long before the first search ends, so the last twelve haven't started.
     beginning = begin("site", List.filled_by(140, i => search("s{i}") + "\n").join(""))
-    requests = ["s0", "s130", "s135"].map(id => `{"type":"cancel","id":"` + id + `"}`)
+    requests = ["s0", "s130", "s135"].map(id => cancel(id))
       + ["s0", "s130", "s131"].map(id => search(id, guests: "40,40,40"))
     replies = finish("site", beginning, requests.join("\n") + "\n")
 
@@ -235,15 +173,9 @@ test "a shutdown lets an open search finish, and refuses a new one" {
   })
 }
 
-// An update of a hotel's double room, for the two nights that `search` asks for.
-fn update(id: Str, price: hotel.Cents, hotel_id: hotel.Name = "h0") -> Text {
-  changes = [reprice(hotel_id, 1, 2, price)]
-  json.object().put("type", "update").put("id", id).put("changes", changes).finish()
-}
-
 test "a server with no folder for updates refuses them" {
   with_server(hotels_at([10]), () => {
-    expect describe(send("site", [update("u", 5), search("a")]))
+    expect describe(send("site", [set_price("u", 5), search("a")]))
       == ["u read_only", "a offer 20", "a settled", "a done"]
   })
 }
@@ -252,7 +184,7 @@ test "a connection's open search goes on while its update waits for the disk" {
   with_updates(many_hotels(), () => {
     beginning = begin("site", search("a") + "\n")
     scenarios.set_disk_fault(:slow(2s))
-    replies = finish("site", beginning, update("u", 0) + "\n" + search("b") + "\n")
+    replies = finish("site", beginning, set_price("u", 0) + "\n" + search("b") + "\n")
     expect replies.size == many + 2 and replies.last_items(2) == ["a offer {2 * many}", "a done"]
 
     wait(2s)
@@ -265,11 +197,10 @@ test "an update neither waits for an open search nor changes what it says" {
     beginning = begin("site", search("a") + "\n")
 
     // The search prices this hotel last. It would be the cheapest after the update.
-    expect describe(send("manager", [update("u", 0)])) == ["u updated 1"]
-    lines =
-      (beginning + write_bytes("site", "", 1s).bytes().utf8_lossy()).lines().map(line => "{line}")
-    expect lines.count(line => line.contains(`"version":0,`)) == many + 1
-    expect describe(lines).last_items(2) == ["a offer {2 * many}", "a done"]
+    expect describe(send("manager", [set_price("u", 0)])) == ["u updated 1"]
+    text = beginning + exchange("site", "")
+    expect text.lines().count(line => line.contains(`"version":0,`)) == many + 1
+    expect describe(decode(text)).last_items(2) == ["a offer {2 * many}", "a done"]
     expect describe(send("site", [search("b")]))[..2] == ["b offer 0", "b settled"]
   })
 }
@@ -278,12 +209,12 @@ test "a shutdown answers an update that's being saved, and refuses a new one" {
   with_updates(many_hotels(), () => {
     beginning = begin("site", search("a") + "\n")
     scenarios.set_disk_fault(:slow(400ms))
-    _ = begin("manager", update("early", 0) + "\n")
+    _ = begin("manager", set_price("early", 0) + "\n")
     (_, replies) = tasks.all(
       () => send_sigterm(),
       () => {
         wait(500ms)
-        finish("site", beginning, update("late", 7) + "\n")
+        finish("site", beginning, set_price("late", 7) + "\n")
       },
     )
     expect replies.has("late shutting_down")
@@ -291,7 +222,8 @@ test "a shutdown answers an update that's being saved, and refuses a new one" {
 
     scenarios.set_disk_fault(:ok)
     scenarios.start([])
-    expect send("again", [search("b")])[0].contains(`"version":1,"offer":{"hotel":"h0","price":0,`)
+    first = exchange("again", search("b") + "\n").lines()[0]
+    expect first.contains(`"version":1,"offer":{"hotel":"h0","price":0,`)
   })
 }
 
@@ -321,7 +253,7 @@ test "a request of up to 128 KiB is taken however it's split, and a longer one n
     else => Int(drawn_size) * 3
   }
 
-  line = update("u", 5).pad_end(size) + if drawn_split % 2 == 0 { "\n" } else { "\r\n" }
+  line = set_price("u", 5).pad_end(size) + if drawn_split % 2 == 0 { "\n" } else { "\r\n" }
   split = line.size - 1 - Int(drawn_split) / 2 % line.size
   with_updates(hotels_at([10]), () => {
     replies = finish("site", begin("site", line[..split]), line[split..])
@@ -341,11 +273,7 @@ test "a silent client is told why it's disconnected" {
 
 test "the server doesn't start with a bad file of hotels" {
   file = hotels_at([10]).replace("sleeps", "sleep")
-  scenarios.run(main, autostart: false, files: [("hotels.json", file.bytes)], () => {
-    since = checkpoint()
-    scenarios.start(arguments.map(word => "{word}"))
-    expect since.exit_codes() == [2]
-  })
+  with_file(file, () => { expect failed_start(arguments(folder: none)) == [2] })
 }
 
 // ## The last line
@@ -353,7 +281,7 @@ test "the server doesn't start with a bad file of hotels" {
 data LastLine { kind: u8, cut: u8?, past_limit: u8?, has_cr: Bool }
 
 fn LastLine.spelled(self) -> Text {
-  requests: List<Text> = [search("a"), search("a", guests: "9"), update("u", 5), " ", "\r"]
+  requests: List<Text> = [search("a"), search("a", guests: "9"), set_price("u", 5), " ", "\r"]
   var text = copy requests[Int(@kind) % requests.size]
   if @cut is some(size) { text.truncate(Int(size) + 1) }
   if @past_limit is some(extra) { text = text.pad_end(longest_line - 1 + Int(extra) % 4) }
@@ -365,16 +293,16 @@ test "whatever is left at a close is treated as if a newline had followed" (
   last: LastLine,
 ) {
   count = Int(earlier) % 3 * 100
-  text = (update("early", 1) + "\n").repeat(count) + last.spelled()
+  text = (set_price("early", 1) + "\n").repeat(count) + last.spelled()
   with_server(hotels_at([10]), () => {
     replies = send_and_close(text)
-    expect replies.size > count and replies == send_and_close(text + "\n")
+    expect replies.lines().size > count and replies == send_and_close(text + "\n")
   })
 }
 
 test "a last request with no newline doesn't wait for an open search" {
   with_server(many_hotels(), () => {
-    replies = describe(send_and_close(search("a") + "\n" + `{"type":"cancel","id":"a"}`))
+    replies = describe(decode(send_and_close(search("a") + "\n" + cancel("a"))))
     expect replies.last() == "a canceled" and replies.size < many / 2
   })
 }
@@ -382,7 +310,7 @@ test "a last request with no newline doesn't wait for an open search" {
 test "an unfinished line isn't acted on while it may go on, or at a timeout or a shutdown" {
   with_updates(hotels_at([10]), () => {
     opening = each("", search("a") + "\n")
-    expect not finish("site", "", opening + update("u", 5)).has("u updated 1")
+    expect not finish("site", "", opening + set_price("u", 5)).has("u updated 1")
     if each(true, false) {
       wait(61s)
       expect finish("site", "", "") == ["idle"]
@@ -400,7 +328,7 @@ test "a shutdown answers a last update that's being saved" {
   with_updates(hotels_at([10]), () => {
     scenarios.set_disk_fault(:slow(400ms))
     (replies, _) = tasks.all(
-      () => describe(send_and_close(update("u", 5))),
+      () => describe(decode(send_and_close(set_price("u", 5)))),
       () => {
         wait(100ms)
         send_sigterm()
@@ -412,7 +340,7 @@ test "a shutdown answers a last update that's being saved" {
 
 test "a browser's request is closed with no reply, and its body isn't acted on" {
   with_updates(hotels_at([10]), () => {
-    expect send_and_close("POST / HTTP/1.1\r\nHost: x\r\n\r\n" + update("u", 5)).is_empty()
+    expect send_and_close("POST / HTTP/1.1\r\nHost: x\r\n\r\n" + set_price("u", 5)).is_empty()
     expect describe(send("other", [search("a")]))[0] == "a offer 20"
   })
 }
@@ -431,9 +359,9 @@ const ria_house = `{"hotels":[{"id":"ria-house","city":"Faro","cots_under":2,"ro
 
 // Describes the one offer in Faro, with each room's guests, cots and nightly amounts.
 fn in_faro(guests: Str, connection: Str = "site") -> Text {
-  lines = send(connection, [search("a", city: "Faro", guests)])
-  expect describe(lines)[1..] == ["a settled", "a done"]
-  some(:offer(made)) = json.try_decode<Reply>(lines[0]) else panic("that's not an offer")
+  replies = send(connection, [search("a", city: "Faro", guests)])
+  expect describe(replies)[1..] == ["a settled", "a done"]
+  :offer(made) = replies[0] else panic("that's not an offer")
   rooms = made.offer.rooms.map(each => {
     "{each.room} {each.guests} {each.cots} {each.nights.map(night => night.amount)}"
   })
@@ -450,8 +378,7 @@ test "babies sleep in cots, before and after an update and a restart" {
     expect in_faro("40,38,0,35,33,1")
       == "v0 35000: double [0, 1, 2] 1 [8000, 8000], double [3, 4, 5] 1 [8500, 8500]"
 
-    sell_out = `{"type":"update","id":"u","changes":[{"hotel":"ria-house","room":"double",`
-      + `"first":"2027-03-02","last":"2027-03-02","available":0}]}`
+    sell_out = update("u", [change("ria-house", "double", "03-02", "03-02", `"available":0`)])
     expect describe(send("site", [sell_out])) == ["u updated 1"]
     in_singles = "v1 22000: single [0, 2] 1 [5000, 5000], single [1] 0 [5000, 5000]"
     expect in_faro("40,38,0") == in_singles
@@ -464,9 +391,8 @@ test "babies sleep in cots, before and after an update and a restart" {
 
 test "a bad `cots_under` stops the server from starting" {
   file = ria_house.replace(`"cots_under":2`, `"cots_under":` + each("-1", "6", "null"))
-  scenarios.run(main, autostart: false, files: [("hotels.json", file.bytes)], () => {
+  with_file(file, () => {
     since = checkpoint()
-    scenarios.start(arguments.map(word => "{word}"))
-    expect since.exit_codes() == [2] and since.was_logged("cots_under")
+    expect failed_start(arguments(folder: none)) == [2] and since.was_logged("cots_under")
   })
 }

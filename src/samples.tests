@@ -1,6 +1,5 @@
-// Helpers that the tests share.
+// Hotels, stays and changes that the tests share.
 import time { Date }
-import server/scenarios
 import ./change { Change }
 import ./hotel { Beds, Cents, Hotel, Name, Rate, RoomType }
 import ./stay { NightCount, Party, Stay }
@@ -31,20 +30,4 @@ pub fn hotel_with(rooms: List<RoomType>, id: Name = "inn") -> Hotel {
 // A change to the price of a hotel's double room, from one day of March 2027 to another.
 pub fn reprice(hotel: Name, first: Int, last: Int, price: Cents) -> Change {
   Change { hotel, room: "double", first: day_in_march(first), last: day_in_march(last), price }
-}
-
-// In a scene, sends text on a new connection and closes its sending side. Returns the lines that
-// come back, once the server has closed its side too.
-pub fn send_and_close(text: Str) -> List<Text> {
-  :ok(socket) = Net.connect("127.0.0.1", scenarios.port) else panic("the server isn't listening")
-  :sent = Net.write(socket, text) else panic("the server didn't take it all")
-  Net.shutdown(socket)
-  var received = List<u8>()
-  loop {
-    match Net.read(socket, edit received, 64 << 10) {
-      :ok(_) => {}
-      :closed => return received.utf8_lossy().lines().map(line => "{line}")
-      else => panic("the connection was reset")
-    }
-  }
 }

@@ -1,6 +1,7 @@
 import random
 import ./catalog { File }
 import ./hotel { Cents, Hotel }
+import ./replies { summary, transcript }
 import ./samples { hotel_with, march, room }
 import ./stay
 
@@ -15,27 +16,15 @@ fn ask(id: SearchId, city: hotel.Name = "Lisbon") -> Request {
   :search(Query { id, city, stay: march(1, 1, [30]), top: 1 })
 }
 
-fn describe(reply: Reply) -> Text {
-  match reply {
-    :offer(made) => "{made.id}:{made.offer.price}"
-    :settled(notice) => "{notice.id}:settled"
-    :done(ending) => "{ending.id}:done"
-    :canceled(ending) => "{ending.id}:canceled"
-    :refused(refused) => "{refused.id}:{refused.reason.name}"
-    :updated(_) => "updated"
-    :closing(_) => "closing"
-  }
-}
-
 fn Session.say(edit self, take request: Request) -> Text {
-  describe(@handle(request) else return "")
+  summary(@handle(request) else return "")
 }
 
 fn Session.run(edit self, hotels: Catalog, max_steps: Int = 1_000_000) -> List<Text> {
   var said = List<Text>()
   for _ in 0..max_steps {
     if @is_idle() { break }
-    if @step(hotels) is some(reply) { said.push(describe(reply)) }
+    if @step(hotels) is some(reply) { said.push(summary(reply)) }
   }
 
   said
@@ -45,18 +34,19 @@ test "searches take turns, so a short one ends first" {
   hotels = portugal()
   var session = Session()
   expect session.say(ask("a")) == "" and session.say(ask("b", "Porto")) == ""
-  expect session.run(hotels).join(" ") == "a:100 a:settled b:50 a:200 b:settled a:300 b:done a:done"
+  expect session.run(hotels).join(", ")
+    == "a offer 100, a settled, b offer 50, a offer 200, b settled, a offer 300, b done, a done"
 }
 
 test "a cancel ends only its own search, whether that's running or waiting" {
   hotels = portugal()
   var session = Session()
   _ = session.say(ask("a"))
-  expect session.run(hotels, 2) == ["a:100", "a:settled"]
+  expect session.run(hotels, 2) == ["a offer 100", "a settled"]
   _ = session.say(ask("b", "Porto"))
   _ = session.say(ask("c"))
-  expect session.say(:cancel("a")) == "a:canceled" and session.say(:cancel("c")) == "c:canceled"
-  expect session.run(hotels) == ["b:50", "b:settled", "b:done"]
+  expect session.say(:cancel("a")) == "a canceled" and session.say(:cancel("c")) == "c canceled"
+  expect session.run(hotels) == ["b offer 50", "b settled", "b done"]
   expect session.say(:cancel(each("a", "b", "unknown"))) == ""
 }
 
@@ -70,33 +60,31 @@ test "searches that keep coming and being canceled don't hold up an older one" {
     _ = session.say(:cancel("new"))
   }
 
-  expect said.filter(each => each.starts_with("old")).join(" ")
-    == "old:100 old:settled old:200 old:300 old:done"
+  expect said.filter(each => each.starts_with("old")).join(", ")
+    == "old offer 100, old settled, old offer 200, old offer 300, old done"
 }
 
 test "an id can't be used again until its search has ended" {
   hotels = portugal()
   var session = Session()
   _ = session.say(ask("a", "Porto"))
-  expect session.say(ask("a")) == "a:duplicate_id"
-  expect session.run(hotels) == ["a:50", "a:settled", "a:done"]
+  expect session.say(ask("a")) == "a duplicate_id"
+  expect session.run(hotels) == ["a offer 50", "a settled", "a done"]
   expect session.say(ask("a")) == "" and session.run(hotels).size == 5
 }
 
 test "a search keeps the version that was the newest when it started" {
   dearer = Catalog(File { hotels: [hotel_with([room("double", 2, 999)])] }, version: 7)
-  var session = Session(), said = List<Text>()
+  var session = Session(), said = List<Reply>()
   _ = session.say(ask("a"))
   _ = session.say(ask("b"))
   for step in 0..8 {
-    match session.step(if step == 0 { portugal() } else { dearer }) {
-      some(:offer(made)) => said.push("{made.id}:{made.offer.price}@{made.version}")
-      some(:settled(notice)) => said.push("{notice.id}:settled@{notice.version}")
-      else => {}
-    }
+    if session.step(if step == 0 { portugal() } else { dearer }) is some(reply) { said.push(reply) }
   }
 
-  expect said.join(" ") == "a:100@0 a:settled@0 b:999@7 a:200@0 b:settled@7 a:300@0"
+  expect transcript(said)
+    == "a offer 100 h2 v0, a settled [h2] 2 left v0, b offer 999 inn v7, a offer 200 h1 v0, "
+      + "b settled [inn] 0 left v7, a offer 300 h0 v0, b done, a done"
 }
 
 test "a search over the limit is refused, and all those in line are run" {
@@ -105,7 +93,7 @@ test "a search over the limit is refused, and all those in line are run" {
   var session = Session()
   for i in 0..max_open { expect session.say(ask("s{i}", "Porto")) == "" }
 
-  expect session.say(ask("late")) == "late:busy"
+  expect session.say(ask("late")) == "late busy"
   expect session.run(hotels, 300).size == 300 and session.running.size <= max_running
   expect session.run(hotels).size == 3 * max_open - 300
   expect session.say(ask("late")) == ""
@@ -123,16 +111,21 @@ test "each search says just what it would say alone, until it's canceled" (actio
     match action {
       :ask(who, is_lisbon) => {
         reply = session.say(ask(who.name, if is_lisbon { "Lisbon" } else { "Porto" }))
-        expect reply == if scripts.has(who.name) { "{who.name}:duplicate_id" } else { "" }
-        script = if is_lisbon { "100 settled 200 300 done" } else { "50 settled done" }
-        _ = scripts.get_or_insert(who.name, Deque.of(script.words().map(word => "{word}")))
+        expect reply == if scripts.has(who.name) { "{who.name} duplicate_id" } else { "" }
+        script = if is_lisbon {
+          "offer 100,settled,offer 200,offer 300,done"
+        } else {
+          "offer 50,settled,done"
+        }
+
+        _ = scripts.get_or_insert(who.name, Deque.of(script.split(',').map(word => "{word}")))
       }
       :cancel(who) => {
         was_open = scripts.swap_remove(who.name) is not none
-        expect session.say(:cancel(who.name)) == if was_open { "{who.name}:canceled" } else { "" }
+        expect session.say(:cancel(who.name)) == if was_open { "{who.name} canceled" } else { "" }
       }
       :step | :step_twice => for said in session.run(hotels, if action is :step { 1 } else { 2 }) {
-        (id, word) = said.cut(':')
+        (id, word) = said.cut(' ')
         edit script = scripts.get(id) else panic("a search spoke after its last message")
         expect (try script.pop_front()) == try word
         if script.is_empty() { scripts.swap_remove(id) }
@@ -162,7 +155,7 @@ fn Line.step(edit self) -> Text {
   var script = @running.remove(0)
   word = script.words.remove(0)
   if not script.words.is_empty() { @running.push(script) }
-  if word.is_empty() { "" } else { "{script.id}:{word}" }
+  if word.is_empty() { "" } else { "{script.id} {word}" }
 }
 
 // Returns a request for some double rooms, and its script. The prices show which request a reply is
@@ -171,9 +164,9 @@ fn ask_for_rooms(id: SearchId, is_lisbon: Bool, rooms: Int) -> (Request, Script)
   words: List<Text> = if rooms >= 10 {
     List.filled(if is_lisbon { 3 } else { 1 }, "") + ["settled", "done"]
   } else if is_lisbon {
-    ["{100 * rooms}", "settled", "{200 * rooms}", "{300 * rooms}", "done"]
+    ["offer {100 * rooms}", "settled", "offer {200 * rooms}", "offer {300 * rooms}", "done"]
   } else {
-    ["{50 * rooms}", "settled", "done"]
+    ["offer {50 * rooms}", "settled", "done"]
   }
 
   city: hotel.Name = if is_lisbon { "Lisbon" } else { "Porto" }
@@ -200,7 +193,7 @@ fn compare_with_line(seed: u64) -> List<Case> {
         (request, script) = ask_for_rooms(id, rng.below(2) == 0, 1 + rng.below(10))
         if line.has(id) {
           case = if line.is_waiting(id) { :repeat_waiting } else { :repeat_running }
-          expect session.say(request) == "{id}:duplicate_id"
+          expect session.say(request) == "{id} duplicate_id"
         } else {
           if not used.add(id) { case = :reuse_id }
           expect session.say(request) == ""
@@ -212,7 +205,7 @@ fn compare_with_line(seed: u64) -> List<Case> {
           case = if line.is_waiting(id) { :cancel_waiting } else { :cancel_running }
         }
 
-        expect session.say(:cancel(id)) == if line.has(id) { "{id}:canceled" } else { "" }
+        expect session.say(:cancel(id)) == if line.has(id) { "{id} canceled" } else { "" }
         line.waiting.retain(each => each.id != id)
         line.running.retain(each => each.id != id)
       }
