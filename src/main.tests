@@ -3,11 +3,11 @@ import json
 import tasks
 import server/scenarios { checkpoint, send_sigterm, wait }
 import ./hotel
-import ./replies { decode, describe }
+import ./replies { decode, describe, transcript }
 import ./samples { hotel_with, room }
 import ./scenes {
-  arguments, begin, change, exchange, failed_start, finish, hotels_at, many, many_hotels, search,
-  send, send_and_close, set_price, update, with_file, with_server, with_updates,
+  arguments, begin, change, exchange, failed_start, finish, hotels_at, many, many_hotels, sample,
+  search, send, send_and_close, set_price, update, with_file, with_server, with_updates,
 }
 
 with scenarios
@@ -24,6 +24,16 @@ test "a search gets a full price from each hotel in its city" {
       `{"type":"settled","id":"a","version":0,"top":[{"hotel":"h0","price":18000}],"unfinished":0}`,
       `{"type":"done","id":"a"}`,
     ]
+  })
+}
+
+test "hotels that tie are offered and ranked in the file's order" {
+  ids: List<hotel.Name> = ["c", "a", "b"]
+  hotels = ids.map(id => hotel_with([room("double", 2, 10_000, available: 50)], id))
+  with_server(json.encode(catalog.File { hotels }), () => {
+    expect transcript(send("site", [search("s", nights: 3, top: 2)]))
+      == "s offer 30000 c v0, s offer 30000 a v0, s settled [c a] 1 left v0, "
+        + "s offer 30000 b v0, s done"
   })
 }
 
@@ -52,6 +62,16 @@ test "a city is found with a curly apostrophe, or with other spaces" {
     }
 
     for city in ["LAquila", "L Aquila", "NewYork"] { expect offers_for_a_night(city).is_empty() }
+  })
+}
+
+test "the spaces around a city count toward its 200 bytes" {
+  city = " ".repeat(97) + "Lisbon" + " ".repeat(97)
+  with_server(sample, () => {
+    expect transcript(send("site", [search("s", city, "40,38,7", nights: 3)]))
+      == "s offer 28400 alfama-inn v0, s settled [alfama-inn] 1 left v0, "
+        + "s offer 39000 baixa-rooms v0, s done"
+    expect transcript(send("site", [search("s", city + " ", "40,38,7", nights: 3)])) == "s invalid"
   })
 }
 

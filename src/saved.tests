@@ -4,7 +4,7 @@ import server/scenarios { checkpoint, kill, power_loss, send_sigterm, set_disk_f
 import ./replies { decode, transcript }
 import ./scenes {
   arguments, change, exchange, failed_start, sample, search, send, send_and_close, update,
-  with_updates,
+  with_server, with_updates,
 }
 
 with scenarios
@@ -47,6 +47,8 @@ fn fresher_file() -> List<Text> {
   scenarios.write_file("fresher.json", sample.replace("9500", "9600"))
   arguments("fresher.json")
 }
+
+// ## Updates and searches
 
 test "a day of updates, searches and restarts" {
   with_updates(sample, () => {
@@ -131,14 +133,11 @@ test "the sample hotels have no cots, so a baby takes a bed there" {
   })
 }
 
-test "a folder that has taken no update suits a new file, and is then tied to that one" {
-  with_updates(sample, () => {
-    expect ask("site", [update("s", [twin("04-01", "04-01", `"price":1`)])]) == "s invalid"
-    scenarios.start(fresher_file())
-    expect ask("again", [cheaper_twin()]) == "s updated 1"
-    send_sigterm()
-    expect failed_start(arguments()) == [2]
-    expect failed_start(arguments("missing.json")) == [2]
+test "without a folder, an update is checked by itself, and not against the hotels" {
+  with_server(sample, () => {
+    expect ask("site", [update("s", [twin("03-04", "03-04", `"price":-1`)])]) == "s invalid"
+    at_the_ritz = change("ritz", "twin", "03-04", "03-04", `"price":1`)
+    expect ask("site", [update("s", [at_the_ritz])]) == "s read_only"
   })
 }
 
@@ -175,6 +174,49 @@ test "a slow disk keeps up with a hundred updates a second" {
     replies = send("site", List.filled_by(100, i => twin_at(i)).map(line => line[..]))
     expect transcript(replies) == List.filled_by(100, i => "s updated {i + 1}").join(", ")
     expect checkpoint().at - started < 1000
+  })
+}
+
+// ## The folder
+
+test "a folder that has taken no update suits a new file, and is then tied to that one" {
+  with_updates(sample, () => {
+    expect ask("site", [update("s", [twin("04-01", "04-01", `"price":1`)])]) == "s invalid"
+    scenarios.start(fresher_file())
+    expect ask("again", [cheaper_twin()]) == "s updated 1"
+    send_sigterm()
+    expect failed_start(arguments()) == [2]
+    expect failed_start(arguments("missing.json")) == [2]
+  })
+}
+
+fn close_departures(is_closed: Bool) -> Text {
+  update("s", [twin("03-04", "03-04", "\"no_departure\":{is_closed}")])
+}
+
+test "a folder keeps its updates through a kill, and through starts that are refused" {
+  with_updates(sample, () => {
+    expect ask("site", [close_departures(true)]) == "s updated 1"
+    kill()
+    scenarios.start([])
+    expect ask("again", [search("s", guests: "40,38,7", nights: 3, top: 2)])
+      == "s offer 28400 alfama-inn v1, s settled [alfama-inn] 0 left v1, s done"
+    reopened = at_first.replace("v0", "v2")
+    expect ask("again", [close_departures(false), family()]) == "s updated 2, {reopened}"
+
+    // With DATA_THERE, a mistyped folder isn't taken for a new one.
+    send_sigterm()
+    expect failed_start(arguments(folder: "mistyped") + ["DATA_THERE=1"]) == [2]
+    scenarios.start(arguments() + ["DATA_THERE=1"])
+    expect ask("there", [family()]) == reopened
+
+    // Even a space makes it another file.
+    send_sigterm()
+    scenarios.write_file("hotels.json", sample + " ")
+    expect failed_start(arguments()) == [2]
+    scenarios.write_file("hotels.json", sample)
+    scenarios.start(arguments())
+    expect ask("last", [family()]) == reopened
   })
 }
 
