@@ -61,6 +61,11 @@ test "an update is read" {
     == :update(Update { id: "a", changes: [restriction, reprice("spa", 5, 6, 70)] })
 }
 
+test "spaces between the parts of a request don't matter" {
+  line = each(good, good_update)
+  expect parse(line.replace(",", ", ").replace(":", ": ")) == parse(line)
+}
+
 test "a change that breaks a rule is named by its position" {
   (part, replacement) = each(
     (`,"price":70`, ""),

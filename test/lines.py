@@ -1,8 +1,5 @@
 #!/usr/bin/env python3
-"""Tries how the built server takes lines from a real socket, whose buffers hold megabytes.
-
-PROGRAM is the server's path, and PORT is a free port.
-"""
+"""Tries how the built server takes lines from a real socket, whose buffers hold megabytes."""
 import json
 import random
 import socket
@@ -11,16 +8,10 @@ import time
 from collections import Counter
 from itertools import takewhile
 
-from run import HOTELS, PORT, Client, day, search
-from updates import NEW_YEAR, quote, serving, update, write_hotels_with
-
-CUT = update(["h0"], 5, room="r")
-LONGEST_LINE = 131_072
-
-
-def write_flat_file():
-    rate = {"first": "2027-01-01", "last": "2028-12-31", "price": 10000, "available": 50}
-    write_hotels_with([{"id": "r", "sleeps": 2, "rates": [rate]}])
+from harness import (
+    HOTELS, LONGEST_LINE, NEW_YEAR, PORT, Client, cancel, change, day, encode, flat_rate, identical_hotels, run_trials,
+    search, serving, update, write_hotels,
+)
 
 
 def searches(count, nights):
@@ -28,16 +19,12 @@ def searches(count, nights):
 
 
 def cancels(count):
-    return [{"type": "cancel", "id": f"s{i}"} for i in range(count)]
-
-
-def lines(*requests):
-    return b"".join(json.dumps(each, separators=(",", ":")).encode() + b"\n" for each in requests)
+    return [cancel(f"s{i}") for i in range(count)]
 
 
 def padded(request, size):
     """The request's line, with spaces added to make `size` bytes before its newline."""
-    return lines(request)[:-1].ljust(size) + b"\n"
+    return encode(request)[:-1].ljust(size) + b"\n"
 
 
 def replies_to(data, half_closes=True):
@@ -52,7 +39,8 @@ def replies_to(data, half_closes=True):
 
 @serving("update")
 def an_update_before_the_close_waits_for_no_search():
-    said = [(each["id"], each["type"], each.get("version")) for each in replies_to(lines(*searches(1000, 7), CUT))]
+    replies = replies_to(encode(*searches(1000, 7), update([change(hotel=0)])))
+    said = [(each["id"], each["type"], each.get("version")) for each in replies]
     assert "done" not in [kind for _, kind, _ in said[:said.index(("u", "updated", 1))]]
     counts = Counter((name, kind) for name, kind, _ in said)
     for i in range(1000):
@@ -61,7 +49,7 @@ def an_update_before_the_close_waits_for_no_search():
 
 @serving("cancels")
 def cancels_before_the_close_wait_for_no_search():
-    replies = takewhile(lambda each: each["type"] != "done", replies_to(lines(*searches(1000, 365), *cancels(1000))))
+    replies = takewhile(lambda each: each["type"] != "done", replies_to(encode(*searches(1000, 365), *cancels(1000))))
     assert [each["id"] for each in replies if each["type"] == "canceled"] == [f"s{i}" for i in range(1000)]
 
 
@@ -69,13 +57,14 @@ def cancels_before_the_close_wait_for_no_search():
 def every_request_is_taken_promptly_whether_or_not_a_close_follows():
     """Requests of each kind and any length come behind any number of searches."""
     rng = random.Random(0)
+    others = [(update([change(hotel=0)]), "updated"), (search("no adult", [9], 1), "refused")]
     for _ in range(30):
         count = rng.choice([1, 100, rng.randrange(600, 1400), rng.randrange(1, 5000)])
         requests = [(each, "canceled") for each in rng.sample(cancels(count), min(count - 1, 200))]
-        requests += [(CUT, "updated"), (search("no adult", [9], 1), "refused")] * rng.choice([1, 20])
+        requests += others * rng.choice([1, 20])
         rng.shuffle(requests)
         sizes = rng.choices([0, rng.randrange(LONGEST_LINE), LONGEST_LINE], [len(requests), 1, 1], k=len(requests))
-        data = lines(*searches(count, 365)) + b"".join(padded(each, size) for (each, _), size in zip(requests, sizes))
+        data = encode(*searches(count, 365)) + b"".join(padded(each, size) for (each, _), size in zip(requests, sizes))
 
         for half_closes in [False, True]:
             # Searches may go on during a save, so the offers just before an `updated` aren't counted.
@@ -100,22 +89,19 @@ def check_march(data):
 
 
 def a_year_of_nightly_prices_is_one_update():
-    changes = [
-        {"hotel": "h0", "room": "r", "first": day(NEW_YEAR + i), "last": day(NEW_YEAR + i), "price": 9000 + i}
-        for i in range(365)
-    ]
+    changes = [change(hotel=0, price=9000 + i, first=day(NEW_YEAR + i), last=day(NEW_YEAR + i)) for i in range(365)]
     march = search("s", [40, 38], 3)
     with serving("year"):
-        assert list(replies_to(lines(CUT))) == [{"type": "updated", "id": "u", "version": 1}]
-        replies = replies_to(lines(*searches(10, 365), {**CUT, "changes": changes}))
+        assert list(replies_to(encode(update([change(hotel=0)])))) == [{"type": "updated", "id": "u", "version": 1}]
+        replies = replies_to(encode(*searches(10, 365), update(changes)))
         said = Counter((each["type"], each.get("version")) for each in replies)
         assert said["updated", 2] == 1 and said["done", None] == 10
-        check_march(lines(march))
+        check_march(encode(march))
 
     with serving("year"):
-        check_march(lines(march))
-        check_march(padded(march, 131_072))
-        assert list(replies_to(padded(march, 131_073))) == [{"type": "closing", "reason": "line_too_long"}]
+        check_march(encode(march))
+        check_march(padded(march, LONGEST_LINE))
+        assert list(replies_to(padded(march, LONGEST_LINE + 1))) == [{"type": "closing", "reason": "line_too_long"}]
 
 
 @serving("reset")
@@ -125,21 +111,18 @@ def an_unfinished_line_isnt_acted_on_at_a_reset():
             for pause in [0, 0.002, 0.1]:
                 with socket.create_connection(("127.0.0.1", PORT)) as client:
                     client.setsockopt(socket.SOL_SOCKET, socket.SO_LINGER, struct.pack("ii", 1, 0))
-                    client.sendall(lines(*searches(count, 365)) + padded(CUT, size)[:-1])
+                    client.sendall(encode(*searches(count, 365)) + padded(update([change(hotel=0)]), size)[:-1])
                     time.sleep(pause)
     time.sleep(0.5)
-    assert quote(Client())[0] == 0
+    assert Client().quote()[0] == 0
 
 
 if __name__ == "__main__":
-    write_flat_file()
-    for trial in [
+    write_hotels(identical_hotels(room_types=1, rates=[flat_rate("2027-01-01", "2028-12-31")]))
+    run_trials(
         an_update_before_the_close_waits_for_no_search,
         cancels_before_the_close_wait_for_no_search,
         every_request_is_taken_promptly_whether_or_not_a_close_follows,
         a_year_of_nightly_prices_is_one_update,
         an_unfinished_line_isnt_acted_on_at_a_reset,
-    ]:
-        started = time.monotonic()
-        trial()
-        print(f"{trial.__name__}: {time.monotonic() - started:.2f} s")
+    )

@@ -1,31 +1,24 @@
 #!/usr/bin/env python3
-"""Tries updates on the built server when its memory is full, which a scene can't simulate.
-
-PROGRAM is the server's path, and PORT is a free port.
-"""
-import json
+"""Tries updates on the built server when its memory is full, which a scene can't simulate."""
 import random
 import time
 from concurrent.futures import ThreadPoolExecutor
 from contextlib import suppress
 
-from run import HOTELS, Client, day, search
-from updates import NEW_YEAR, quote, save, serving, write_hotels
+from harness import (
+    HOTELS, NEW_YEAR, Client, change, identical_hotels, longest_update, nightly_rates, run_trials, search, serving,
+    update, write_hotels,
+)
 
 ROOMS = [(hotel, room) for hotel in range(HOTELS) for room in range(6)]
-MOST_CHANGES = 1400  # about as many as fit in a line
 
 
-def cut(rooms, price=5, name="u"):
-    changes = [
-        {"hotel": f"h{hotel}", "room": f"r{room}", "first": day(0), "last": day(0), "price": price}
-        for hotel, room in rooms
-    ]
-    return {"type": "update", "id": name, "changes": changes}
+def changes_to(rooms, price=5):
+    return [change(hotel, room, price) for hotel, room in rooms]
 
 
-def cut_each(hotels):
-    return [cut([(hotel, 0)], name=f"u{hotel}") for hotel in hotels]
+def update_each(hotels):
+    return [update([change(hotel)], f"u{hotel}") for hotel in hotels]
 
 
 def send_updates(client, updates, reads_after=0):
@@ -34,11 +27,11 @@ def send_updates(client, updates, reads_after=0):
     with ThreadPoolExecutor(1) as pool:
         pool.submit(client.send, *updates)
         time.sleep(reads_after)
-        for update in updates:
-            reply = json.loads(client.lines.readline())
-            assert reply.get("id") == update["id"], reply
+        for sent in updates:
+            reply = client.read()
+            assert reply.get("id") == sent["id"], reply
             if reply["type"] == "updated":
-                taken[reply["version"]] = update
+                taken[reply["version"]] = sent
             else:
                 assert reply["reason"] == "not_saved", reply
     return taken
@@ -50,13 +43,13 @@ def check_rates(client, taken):
     for version in range(1, len(taken) + 1):
         prices.update(((each["hotel"], each["room"]), each["price"]) for each in taken[version]["changes"])
     cheapest = {f"h{hotel}": min(prices[f"h{hotel}", f"r{room}"] for room in range(6)) for hotel in range(HOTELS)}
-    assert quote(client)[:2] == (len(taken), cheapest)
+    assert client.quote()[:2] == (len(taken), cheapest)
 
 
 def fill_with_updates():
     client, taken = Client(), {}
-    for room in ROOMS:
-        one = send_updates(client, [cut([room])])
+    for hotel, room in ROOMS:
+        one = send_updates(client, [update([change(hotel, room)])])
         if not one:
             return taken
         taken.update(one)
@@ -75,8 +68,8 @@ def updates_have_filled_memory():
     with serving("updates", STET_MEMORY="200M"):
         taken, client = fill_with_updates(), Client()
         assert len(taken) > 1000
-        assert not send_updates(client, [cut([(hotel, 0) for hotel in range(400, 500)])])
-        taken.update(send_updates(client, cut_each(range(400, 500))))
+        assert not send_updates(client, [update([change(hotel) for hotel in range(400, 500)])])
+        taken.update(send_updates(client, update_each(range(400, 500))))
         check_rates(client, taken)
 
 
@@ -86,34 +79,34 @@ def stalled_clients_have_filled_memory():
         for _ in range(8):
             stalled.append(stall())
             client = Client()
-            taken.update(send_updates(client, cut_each(range(HOTELS))))
+            taken.update(send_updates(client, update_each(range(HOTELS))))
             check_rates(client, taken)
         assert 3 * HOTELS <= len(taken) < 8 * HOTELS
 
 
 def an_update_that_fits_is_taken_beside_one_that_doesnt():
     with serving("beside", STET_MEMORY="200M"):
-        client, small = Client(), cut([(0, 0)], price=7)
-        taken = send_updates(client, [small, cut(ROOMS[::2][:MOST_CHANGES]), small])
+        client, small = Client(), update([change(hotel=0, price=7)])
+        taken = send_updates(client, [small, longest_update(changes_to(ROOMS[::2] + ROOMS[1::2])), small])
         assert taken == {1: small, 2: small}
         check_rates(client, taken)
 
 
 def updates_that_fit_are_taken_from_several_clients_at_once():
     """Memory is about two thirds full, and these updates add nothing to it."""
-    def keep_cutting(hotel):
+    def keep_updating(hotel):
         client = Client()
-        return [save(client, cut([(hotel, 0)])) for _ in range(2000)]
+        return [client.save(update([change(hotel)])) for _ in range(2000)]
 
     with serving("at-once", STET_MEMORY="150M"), ThreadPoolExecutor(4) as pool:
-        assert sorted(sum(pool.map(keep_cutting, range(4)), [])) == [[i + 1] for i in range(8000)]
+        assert sorted(sum(pool.map(keep_updating, range(4)), [])) == [[i + 1] for i in range(8000)]
 
 
 def fill_with_old_versions(stalled, searches):
     taken = {}
     while len(taken) == len(stalled) * HOTELS:
         stalled.append(stall(searches))
-        taken.update(send_updates(Client(), cut_each(range(HOTELS))))
+        taken.update(send_updates(Client(), update_each(range(HOTELS))))
     return taken
 
 
@@ -127,14 +120,20 @@ def searches_have_taken_most_of_what_updates_left():
             time.sleep(0.3)
 
         clients = [Client() for _ in range(6)]
-        largest = [cut(ROOMS[:MOST_CHANGES])] * 30
+        largest = [longest_update(changes_to(ROOMS))] * 30
         assert not any(pool.map(lambda client: send_updates(client, largest), clients))
         check_rates(clients[0], taken)
 
 
+def draw_update(rng, size, name):
+    """All of the rooms won't fit in a line, so that size makes the longest update."""
+    changes = changes_to(rng.sample(ROOMS, size), rng.randrange(10000))
+    return longest_update(changes, name) if size == len(ROOMS) else update(changes, name)
+
+
 def draw_updates(rng):
-    sizes = rng.choices([1, 3, 20, 100, 175, MOST_CHANGES], [30, 5, 3, 2, 2, 2], k=rng.choice([1, 30, 200]))
-    return [cut(rng.sample(ROOMS, size), rng.randrange(10000), f"u{i}") for i, size in enumerate(sizes)]
+    sizes = rng.choices([1, 3, 20, 100, 175, len(ROOMS)], [30, 5, 3, 2, 2, 2], k=rng.choice([1, 30, 200]))
+    return [draw_update(rng, size, f"u{i}") for i, size in enumerate(sizes)]
 
 
 def every_update_is_answered_truly_whatever_fills_memory():
@@ -157,7 +156,7 @@ def every_update_is_answered_truly_whatever_fills_memory():
                     taken.update(each)
 
             # Megabytes of updates pile up behind replies that aren't being read yet.
-            backlog = [cut([rng.choice(ROOMS)], name=f"{i:0200}") for i in range(12_000)]
+            backlog = [update([change(*rng.choice(ROOMS))], f"{i:0200}") for i in range(12_600)]
             taken.update(send_updates(clients[0], backlog, reads_after=1))
             for client in clients:
                 check_rates(client, taken)
@@ -168,15 +167,12 @@ def every_update_is_answered_truly_whatever_fills_memory():
 
 
 if __name__ == "__main__":
-    write_hotels(room_types=6, nights=400, start=NEW_YEAR)
-    for trial in [
+    write_hotels(identical_hotels(room_types=6, rates=nightly_rates(400, NEW_YEAR)))
+    run_trials(
         updates_have_filled_memory,
         stalled_clients_have_filled_memory,
         an_update_that_fits_is_taken_beside_one_that_doesnt,
         updates_that_fit_are_taken_from_several_clients_at_once,
         searches_have_taken_most_of_what_updates_left,
         every_update_is_answered_truly_whatever_fills_memory,
-    ]:
-        started = time.monotonic()
-        trial()
-        print(f"{trial.__name__}: {time.monotonic() - started:.2f} s")
+    )

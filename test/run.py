@@ -1,27 +1,15 @@
 #!/usr/bin/env python3
-"""Tries the built server on real sockets, with hundreds of hotels and the largest requests.
-
-PROGRAM is the server's path, and PORT is a free port.
-"""
-import json
-import os
+"""Tries the built server on real sockets, with hundreds of hotels and the largest requests."""
 import random
 import socket
-import subprocess
-import time
 from collections import Counter
 from concurrent.futures import ThreadPoolExecutor
-from contextlib import contextmanager
 from datetime import date, timedelta
 
-PORT = int(os.environ["PORT"])
-HOTELS = 500
+from harness import HOTELS, Client, cancel, check_shutdown, day, run_trials, search, serving, write_hotels
+
 LARGEST_PARTY = [40] * 25 + [9] * 25
 FILE = {}  # the hotels that the server was given, by id
-
-
-def day(number):
-    return str(date(2027, 3, 1) + timedelta(number))
 
 
 def make_hotel(rng, name, city):
@@ -44,53 +32,39 @@ def make_hotel(rng, name, city):
     }
 
 
-def search(name, guests, nights, start=0, top=1, city="Lisbon"):
-    return {"type": "search", "id": name, "city": city, "check_in": day(start), "nights": nights,
-            "guests": guests, "top": top}
-
-
 def random_search(rng, name):
     guests = [40] * rng.randrange(1, 5) + [rng.randrange(18) for _ in range(rng.randrange(4))]
     return search(name, guests, rng.randrange(1, 10), rng.randrange(300), rng.choice([1, 5, 20]))
 
 
-class Client:
-    def __init__(self):
-        self.socket = socket.create_connection(("127.0.0.1", PORT), timeout=120)
-        self.socket.setsockopt(socket.IPPROTO_TCP, socket.TCP_NODELAY, 1)
-        self.lines = self.socket.makefile("rb")
-
-    def send(self, *requests):
-        self.socket.sendall("".join(json.dumps(each) + "\n" for each in requests).encode())
-
-    def run(self, searches, cancels=False, half_closes=False):
-        """Sends every search before it reads, checks each reply, and returns the offers' prices."""
-        self.send(*searches)
-        if half_closes:
-            self.socket.shutdown(socket.SHUT_WR)
-        still_open = {each["id"]: each for each in searches}
-        prices = {name: [] for name in still_open}
-        settled, offered = {}, set()
-        while still_open:
-            reply = json.loads(self.lines.readline())
-            name = reply["id"]
-            asked = still_open[name]
-            if reply["type"] == "offer":
-                check_offer(reply["offer"], asked)
-                check_against_file(reply["offer"], asked)
-                assert (name, reply["offer"]["hotel"]) not in offered
-                offered.add((name, reply["offer"]["hotel"]))
-                prices[name].append(reply["offer"]["price"])
-            elif reply["type"] == "settled":
-                assert name not in settled
-                settled[name] = [entry["price"] for entry in reply["top"]]
-                if cancels:
-                    self.send({"type": "cancel", "id": name})
-            else:
-                assert reply["type"] == "done" or (cancels and reply["type"] == "canceled"), reply
-                assert settled[name] == sorted(prices[name])[:asked["top"]]
-                del still_open[name]
-        return prices
+def run_searches(client, searches, cancels=False, half_closes=False):
+    """Sends every search before it reads, checks each reply, and returns the offers' prices."""
+    client.send(*searches)
+    if half_closes:
+        client.socket.shutdown(socket.SHUT_WR)
+    still_open = {each["id"]: each for each in searches}
+    prices = {name: [] for name in still_open}
+    settled, offered = {}, set()
+    while still_open:
+        reply = client.read()
+        name = reply["id"]
+        asked = still_open[name]
+        if reply["type"] == "offer":
+            check_offer(reply["offer"], asked)
+            check_against_file(reply["offer"], asked)
+            assert (name, reply["offer"]["hotel"]) not in offered
+            offered.add((name, reply["offer"]["hotel"]))
+            prices[name].append(reply["offer"]["price"])
+        elif reply["type"] == "settled":
+            assert name not in settled
+            settled[name] = [entry["price"] for entry in reply["top"]]
+            if cancels:
+                client.send(cancel(name))
+        else:
+            assert reply["type"] == "done" or (cancels and reply["type"] == "canceled"), reply
+            assert settled[name] == sorted(prices[name])[:asked["top"]]
+            del still_open[name]
+    return prices
 
 
 def check_offer(offer, asked):
@@ -135,7 +109,7 @@ def check_against_file(offer, asked):
 def many_clients_at_once():
     def visit(seed):
         rng = random.Random(seed)
-        return Client().run([random_search(rng, f"s{i}") for i in range(3)])
+        return run_searches(Client(), [random_search(rng, f"s{i}") for i in range(3)])
 
     with ThreadPoolExecutor(20) as pool:
         answers = list(pool.map(visit, list(range(10)) * 2))
@@ -144,14 +118,14 @@ def many_clients_at_once():
 
 def a_client_that_closes_its_side_gets_every_reply():
     client = Client()
-    prices = client.run([search(f"s{i}", [40, 38], 3) for i in range(20)], half_closes=True)
+    prices = run_searches(client, [search(f"s{i}", [40, 38], 3) for i in range(20)], half_closes=True)
     assert all(len(each) == HOTELS for each in prices.values())
     assert client.lines.readline() == b""
 
 
 def canceling_saves_most_of_the_work():
     rng = random.Random(1)
-    prices = Client().run([random_search(rng, f"s{i}") for i in range(200)], cancels=True)
+    prices = run_searches(Client(), [random_search(rng, f"s{i}") for i in range(200)], cancels=True)
     offers = sum(len(each) for each in prices.values())
     print(f"  {offers} offers were sent, of {200 * HOTELS}")
     assert offers < 200 * HOTELS * 0.8
@@ -161,10 +135,10 @@ def new_searches_dont_hold_up_an_old_one():
     """Beside one search there are always eight others, each replaced at its first offer."""
     client, others, replaced = Client(), 8, set()
     client.send(search("old", [40, 38], 3), *[search(f"s{i}", [40, 38], 7) for i in range(others)])
-    while (reply := json.loads(client.lines.readline())) != {"type": "done", "id": "old"}:
+    while (reply := client.read()) != {"type": "done", "id": "old"}:
         name = reply["id"]
         if reply["type"] == "offer" and name != "old" and name not in replaced:
-            client.send({"type": "cancel", "id": name}, search(f"s{others + len(replaced)}", [40, 38], 7))
+            client.send(cancel(name), search(f"s{others + len(replaced)}", [40, 38], 7))
             replaced.add(name)
             # The old search needs a turn for each hotel, its notice and its end.
             assert len(replaced) <= others * (HOTELS + 2)
@@ -172,18 +146,18 @@ def new_searches_dont_hold_up_an_old_one():
 
 def the_most_open_searches():
     searches = [search(f"{i:0200}", [40], 1, city="Faro") for i in range(10_000)]
-    assert all(len(each) == 5 for each in Client().run(searches).values())
+    assert all(len(each) == 5 for each in run_searches(Client(), searches).values())
 
 
 def the_largest_party_for_the_longest_stay():
-    prices = Client().run([search("big", LARGEST_PARTY, 365, top=1000)])
+    prices = run_searches(Client(), [search("big", LARGEST_PARTY, 365, top=1000)])
     assert len(prices["big"]) == HOTELS
 
 
 def the_most_cots():
     """One adult can only take 49 babies where they all have cots."""
     nursery, mixed = [40] + [0] * 49, [40] * 20 + list(range(6)) * 5
-    prices = Client().run([search("nursery", nursery, 365), search("mixed", mixed, 365)])
+    prices = run_searches(Client(), [search("nursery", nursery, 365), search("mixed", mixed, 365)])
     assert len(prices["nursery"]) == sum(FILE[f"h{i}"]["cots_under"] > 0 for i in range(HOTELS))
     assert len(prices["mixed"]) == HOTELS
 
@@ -194,38 +168,24 @@ def a_full_server_says_so_and_serves_the_clients_that_it_has():
     for _ in range(100):
         client = Client()
         client.send(search("a", [40], 1, city="Atlantis"))
-        reply = json.loads(client.lines.readline())
+        reply = client.read()
         if reply["type"] != "settled":
             break
-        assert json.loads(client.lines.readline()) == {"type": "done", "id": "a"}
+        assert client.read() == {"type": "done", "id": "a"}
         clients.append(client)
     assert clients and reply == {"type": "closing", "reason": "full"}
     for client in clients:
-        assert len(client.run([search("b", [40], 3, city="Faro")])["b"]) == 5
-
-
-@contextmanager
-def serving(**settings):
-    command = [os.environ["PROGRAM"], "--listen", f"127.0.0.1:{PORT}", "--hotels", "hotels.json"]
-    server = subprocess.Popen(command, stdout=subprocess.PIPE, env={**os.environ, **settings})
-    try:
-        assert server.stdout.readline().startswith(b"listening")
-        yield
-        server.terminate()
-        assert server.wait(10) == 0
-    finally:
-        server.kill()
+        assert len(run_searches(client, [search("b", [40], 3, city="Faro")])["b"]) == 5
 
 
 def main():
     rng = random.Random(0)
     hotels = [make_hotel(rng, f"h{i}", "Lisbon" if i < HOTELS else "Faro") for i in range(HOTELS + 5)]
     FILE.update((hotel["id"], hotel) for hotel in hotels)
-    with open("hotels.json", "w") as file:
-        json.dump({"hotels": hotels}, file)
+    write_hotels(hotels)
 
-    with serving():
-        for trial in [
+    with serving() as server:
+        run_trials(
             many_clients_at_once,
             a_client_that_closes_its_side_gets_every_reply,
             canceling_saves_most_of_the_work,
@@ -233,13 +193,12 @@ def main():
             the_most_open_searches,
             the_largest_party_for_the_longest_stay,
             the_most_cots,
-        ]:
-            started = time.monotonic()
-            trial()
-            print(f"{trial.__name__}: {time.monotonic() - started:.2f} s")
+        )
+        check_shutdown(server)
 
-    with serving(STET_MEMORY="512M"):
-        a_full_server_says_so_and_serves_the_clients_that_it_has()
+    with serving(STET_MEMORY="512M") as server:
+        run_trials(a_full_server_says_so_and_serves_the_clients_that_it_has)
+        check_shutdown(server)
 
 
 if __name__ == "__main__":

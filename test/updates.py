@@ -1,68 +1,17 @@
 #!/usr/bin/env python3
-"""Tries updates on the built server: beside searches, through a kill, and at the owner's load.
-
-PROGRAM is the server's path, and PORT is a free port.
-"""
+"""Tries updates on the built server: beside searches, through a kill, and at the owner's load."""
 import json
-import os
 import subprocess
 import time
 from concurrent.futures import ThreadPoolExecutor
-from contextlib import contextmanager
 from itertools import count
 
-from run import HOTELS, PORT, Client, day, search
+from harness import (
+    HOTELS, LONGEST_LINE, PORT, Client, change, check_shutdown, command, encode, identical_hotels, longest_update,
+    nightly_rates, run_trials, serving, update, write_hotels,
+)
 
-ENDS = ["h0", f"h{HOTELS - 1}"]
-NEW_YEAR = -59  # 2027-01-01, as `day` counts
-
-
-def write_hotels(room_types, nights, start=0):
-    """Each room has a rate of its own for each night, at 10000."""
-    rates = [{"first": day(i), "last": day(i), "price": 10000, "available": 50} for i in range(start, start + nights)]
-    write_hotels_with([{"id": f"r{i}", "sleeps": 2, "rates": rates} for i in range(room_types)])
-
-
-def write_hotels_with(rooms):
-    with open("hotels.json", "w") as file:
-        file.write(json.dumps({"hotels": [{"id": f"h{i}", "city": "Lisbon", "rooms": rooms} for i in range(HOTELS)]}))
-
-
-def command(folder, port=PORT):
-    return [os.environ["PROGRAM"], "--listen", f"127.0.0.1:{port}", "--hotels", "hotels.json", "--updates", folder]
-
-
-@contextmanager
-def serving(folder, **settings):
-    server = subprocess.Popen(command(folder), stdout=subprocess.PIPE, env={**os.environ, **settings})
-    try:
-        assert server.stdout.readline().startswith(b"listening")
-        yield server
-    finally:
-        server.kill()
-        server.wait()
-
-
-def update(hotels, price, first=day(0), last=day(0), **fields):
-    changes = [{"hotel": each, "room": "r0", "first": first, "last": last, "price": price, **fields} for each in hotels]
-    return {"type": "update", "id": "u", "changes": changes}
-
-
-def save(client, *updates):
-    """Sends all of the updates before it reads, and returns their versions."""
-    client.send(*updates)
-    return [json.loads(client.lines.readline())["version"] for _ in updates]
-
-
-def quote(client):
-    """Runs a search to its end, and returns its one version, each hotel's price and the top price."""
-    client.send(search("s", [40], 1))
-    replies = list(iter(lambda: json.loads(client.lines.readline()), {"type": "done", "id": "s"}))
-    [version] = {reply["version"] for reply in replies}
-    [[top]] = [reply["top"] for reply in replies if reply["type"] == "settled"]
-    prices = {reply["offer"]["hotel"]: reply["offer"]["price"] for reply in replies if reply["type"] == "offer"}
-    assert len(prices) == len(replies) - 1 == HOTELS
-    return version, prices, top["price"]
+ENDS = [0, HOTELS - 1]  # the first hotel and the last
 
 
 def price_at(version):
@@ -70,21 +19,21 @@ def price_at(version):
 
 
 def check_version(client):
-    version, prices, top = quote(client)
+    version, prices, top = client.quote()
     assert top == price_at(version)
-    assert all(price == (top if hotel in ENDS else 10000) for hotel, price in prices.items())
+    assert prices == {f"h{i}": top if i in ENDS else 10000 for i in range(HOTELS)}
     return version
 
 
 def each_search_has_one_whole_version_even_after_a_kill():
-    write_hotels(room_types=1, nights=1)
+    write_hotels(identical_hotels(room_types=1, rates=nightly_rates(1)))
     answered = [0]
 
     def keep_updating():
         client = Client()
         for version in count(1):
             try:
-                assert save(client, update(ENDS, price_at(version))) == [version]
+                assert client.save(update([change(i, price=price_at(version)) for i in ENDS])) == [version]
             except (OSError, json.JSONDecodeError):  # The server has been killed.
                 return
             answered.append(version)
@@ -118,16 +67,16 @@ def megabytes(server):
 
 def change_each_hotel(client, price):
     for start in range(0, HOTELS, 50):
-        save(client, *[update([f"h{i}"], price) for i in range(start, start + 50)])
+        client.save(*[update([change(i, price=price)]) for i in range(start, start + 50)])
 
 
 def memory_stays_level_and_the_largest_update_is_taken():
-    write_hotels(room_types=6, nights=400)
+    write_hotels(identical_hotels(room_types=6, rates=nightly_rates(400)))
     with serving("load") as server:
         client, memory, started = Client(), [], time.monotonic()
         for price in range(30):
             change_each_hotel(client, price)
-            assert quote(client) == ((price + 1) * HOTELS, {f"h{i}": price for i in range(HOTELS)}, price)
+            assert client.quote() == ((price + 1) * HOTELS, {f"h{i}": price for i in range(HOTELS)}, price)
             memory.append(megabytes(server))
 
         # Keeping each old version of a hotel would take over 1,000 MB.
@@ -136,20 +85,21 @@ def memory_stays_level_and_the_largest_update_is_taken():
         assert pace > 100 and memory[-1] < memory[9] + 100
 
         # A full line of changes, each to every date that there is.
-        largest = update([f"h{i % HOTELS}" for i in range(1238)], 7, "0000-01-01", "9999-12-31", available=1)
-        assert 130_900 < len(json.dumps(largest)) <= 131_072
-        assert save(client, largest) == [30 * HOTELS + 1]
-        before = quote(client)
+        forever = [change(i, price=7, first="0000-01-01", last="9999-12-31", available=1) for i in range(HOTELS)]
+        largest = longest_update(forever * 3)
+        assert 0 <= LONGEST_LINE - len(encode(largest).rstrip()) < len(encode(forever[-1]))
+        assert client.save(largest) == [30 * HOTELS + 1]
+        before = client.quote()
         assert before[2] == 7
 
     with serving("load") as server:
-        assert quote(Client()) == before
+        assert Client().quote() == before
         server.terminate()
         assert server.wait(10) == 0
 
 
 if __name__ == "__main__":
-    for trial in [each_search_has_one_whole_version_even_after_a_kill, memory_stays_level_and_the_largest_update_is_taken]:
-        started = time.monotonic()
-        trial()
-        print(f"{trial.__name__}: {time.monotonic() - started:.2f} s")
+    run_trials(
+        each_search_has_one_whole_version_even_after_a_kill,
+        memory_stays_level_and_the_largest_update_is_taken,
+    )
