@@ -8,11 +8,24 @@ import ./offer { Offer }
 import ./ranking { Entry, TopCount }
 import ./stay { InvalidStay, NightCount, Party, Stay }
 
-// The caller's name for a search, which every reply about that search repeats.
-pub type SearchId = Name
+// The caller's name for a request of any kind, which every reply to it repeats.
+pub type RequestId = Name
+
+// A search's id is also how it's canceled, so no two that are open on a connection can share one.
+pub type SearchId = RequestId
 
 // ## Requests
 
+// An update is for the whole server, and waits for the disk. The connection's own session takes any
+// other request, and refuses an invalid one of any kind.
+pub type Request = for_session(SessionRequest) | update(Update)
+pub type SessionRequest = search(Query) | cancel(SearchId) | invalid(id: RequestId, why: Text)
+
+pub data Query { id: SearchId, city: Name, stay: Stay, top: TopCount }
+pub type Changes = List<Change> where it.size >= 1, "must list at least one change"
+pub data Update { id: RequestId, changes: Changes }
+
+// A request as it's written on its line.
 type Message = search(SearchFields) | cancel(Envelope) | update(Update)
 Message is Json { tag = :member("type") }
 
@@ -25,35 +38,24 @@ data SearchFields {
   top: TopCount = 1,
 }
 
-pub type Changes = List<Change> where it.size >= 1, "must list at least one change"
-
-// The id is only repeated in the reply.
-pub data Update { id: Name, changes: Changes }
-
 // The least that a line must have for the server to answer it and carry on.
-data Envelope is Json { id: SearchId }
-
-pub data Query { id: SearchId, city: Name, stay: Stay, top: TopCount }
-pub type Request = search(Query) | cancel(SearchId) | invalid(id: SearchId, why: Text)
-
-// A connection's searches take the requests. Updates are for the whole server.
-pub type Input = request(Request) | update(Update)
+data Envelope is Json { id: RequestId }
 
 // Returns none if the line has no id that a refusal could name.
-pub fn parse(line: [u8]) -> Input? {
+pub fn parse(line: [u8]) -> Request? {
   message = json.decode_strict<Message>(line) catch e {
     envelope = try json.try_decode<Envelope>(try line.utf8())
-    return :request(:invalid(envelope.id, e.public_message()))
+    return :for_session(:invalid(envelope.id, e.public_message()))
   }
 
   match message {
-    :search(fields) => :request(search_request(fields))
-    :cancel(envelope) => :request(:cancel(envelope.id))
+    :search(fields) => :for_session(search_request(fields))
+    :cancel(envelope) => :for_session(:cancel(envelope.id))
     :update(update) => :update(update)
   }
 }
 
-fn search_request(fields: SearchFields) -> Request {
+fn search_request(fields: SearchFields) -> SessionRequest {
   // **No valid search is turned away,** and a refusal names the one that was.
   claim if stay.is_valid(fields.check_in, fields.nights, fields.guests) {
     result is :search(_)
@@ -97,13 +99,13 @@ pub Reply is Json { tag = :member("type") }
 pub data OfferReply { id: SearchId, version: Version, offer: Offer }
 pub data Notice { id: SearchId, version: Version, top: List<Entry>, unfinished: Size }
 pub data Ending { id: SearchId }
-pub data Confirmation { id: Name, version: Version }
+pub data Confirmation { id: RequestId, version: Version }
 pub type RefusalReason = invalid | duplicate_id | busy | shutting_down | read_only | not_saved
-pub data Refusal { id: SearchId, reason: RefusalReason, message: Text }
+pub data Refusal { id: RequestId, reason: RefusalReason, message: Text }
 pub type ClosingReason = bad_request | line_too_long | idle | full | shutting_down
 pub data Closing { reason: ClosingReason }
 
-pub fn refusal(id: Name, reason: RefusalReason, message: Str) -> Reply {
+pub fn refusal(id: RequestId, reason: RefusalReason, message: Str) -> Reply {
   :refused(Refusal { id, reason, message })
 }
 

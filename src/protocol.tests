@@ -6,17 +6,17 @@ const good =
 // Returns why the good request is refused, once a part of it has been replaced.
 fn complaint(part: Str, replacement: Str, line: Str = good) -> Text {
   input = parse(line.replace(part, replacement)) else panic("it got no answer")
-  :request(:invalid("a", why)) = input else panic("it wasn't refused")
+  :for_session(:invalid("a", why)) = input else panic("it wasn't refused")
   why
 }
 
 test "a search is read" {
   expect parse(good)
-    == :request(:search(Query { id: "a", city: "Lisbon", stay: march(1, 2, [40, 7]), top: 1 }))
+    == :for_session(:search(Query { id: "a", city: "Lisbon", stay: march(1, 2, [40, 7]), top: 1 }))
 }
 
 test "a cancel is read" {
-  expect parse(`{"type":"cancel","id":"a"}`) == :request(:cancel("a"))
+  expect parse(`{"type":"cancel","id":"a"}`) == :for_session(:cancel("a"))
 }
 
 test "a refusal names the field that's wrong" {

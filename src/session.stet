@@ -1,7 +1,7 @@
 // The open searches of one connection. They take turns, a hotel at a time, so a short search isn't
 // held up by a long one. Nothing here waits or touches the socket.
 import ./catalog { Catalog, Version }
-import ./protocol { Ending, Notice, OfferReply, Query, Reply, Request, SearchId, refusal }
+import ./protocol { Ending, Notice, OfferReply, Query, Reply, SessionRequest, SearchId, refusal }
 import ./search { Event, Search }
 
 // A running search holds a floor for each hotel in its city, so the rest wait in line to start.
@@ -41,7 +41,7 @@ pub fn Session.is_idle(self) -> Bool {
 }
 
 // Takes a request, and returns the reply if it has one right away.
-pub fn Session.handle(edit self, take request: Request) -> Reply? {
+pub fn Session.handle(edit self, take request: SessionRequest) -> Reply? {
   // A search goes to the back of the line, unless its id is in use or the connection is full.
   claim if old request is :search(query) {
     if (old @open).has(query.id) or old @open.size == 10_000 {

@@ -12,11 +12,11 @@ fn portugal() -> Catalog {
   Catalog(File { hotels: lisbon + [porto] })
 }
 
-fn ask(id: SearchId, city: hotel.Name = "Lisbon") -> Request {
+fn ask(id: SearchId, city: hotel.Name = "Lisbon") -> SessionRequest {
   :search(Query { id, city, stay: march(1, 1, [30]), top: 1 })
 }
 
-fn Session.say(edit self, take request: Request) -> Text {
+fn Session.say(edit self, take request: SessionRequest) -> Text {
   summary(@handle(request) else return "")
 }
 
@@ -160,7 +160,7 @@ fn Line.step(edit self) -> Text {
 
 // Returns a request for some double rooms, and its script. The prices show which request a reply is
 // to, even if they share an id. No hotel has ten rooms.
-fn ask_for_rooms(id: SearchId, is_lisbon: Bool, rooms: Int) -> (Request, Script) {
+fn ask_for_rooms(id: SearchId, is_lisbon: Bool, rooms: Int) -> (SessionRequest, Script) {
   words: List<Text> = if rooms >= 10 {
     List.filled(if is_lisbon { 3 } else { 1 }, "") + ["settled", "done"]
   } else if is_lisbon {

@@ -7,7 +7,7 @@ import ./catalog { Catalog }
 import ./hotel { Name }
 import ./lines
 import ./memory
-import ./protocol { Closing, ClosingReason, Input, Reply, Request, Update, refusal }
+import ./protocol { Closing, ClosingReason, Request, Reply, SessionRequest, Update, refusal }
 import ./session { Session }
 
 // A batch ends at whichever of these it reaches first.
@@ -66,11 +66,11 @@ pub fn handle_connection(
 
 // What has to wait for the disk. `requests` has none in the place of each update. Those are kept
 // apart so that they needn't be copied to be saved, since memory may be short.
-data Held { updates: List<Update> = [], requests: List<Request?> = [] }
+data Held { updates: List<Update> = [], requests: List<SessionRequest?> = [] }
 
-fn Held.push(edit self, take input: Input) {
+fn Held.push(edit self, take input: Request) {
   match take input {
-    :request(request) => @requests.push(request)
+    :for_session(request) => @requests.push(request)
     :update(update) => {
       @updates.push(update)
       @requests.push(none)
@@ -91,7 +91,7 @@ fn read_requests(
   while reader.has_line(connection) and output.size + held_size < batch_size {
     line = reader.read_line(edit connection) catch :too_long { return :line_too_long }
     input = protocol.parse(line) else return :bad_request
-    if held.updates.is_empty() and input is :request(request) {
+    if held.updates.is_empty() and input is :for_session(request) {
       if answer(edit session, request) is some(reply) { output.add(reply.line()) }
     } else {
       held.push(input)
@@ -137,7 +137,7 @@ fn search_during(
 // Answers in the order sent. `outcomes` has a reply for each of the updates.
 fn answer_held(
   edit session: Session,
-  take requests: List<Request?>,
+  take requests: List<SessionRequest?>,
   take outcomes: List<Reply>,
   edit output: Text,
 ) {
@@ -153,7 +153,7 @@ fn answer_held(
 }
 
 // A shutdown takes no new searches, or a busy connection would never get to finish its open ones.
-fn answer(edit session: Session, take request: Request) -> Reply? {
+fn answer(edit session: Session, take request: SessionRequest) -> Reply? {
   if request is :search(query) and listener.is_draining() { return shutting_down(query.id) }
 
   session.handle(request)
