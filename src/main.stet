@@ -44,7 +44,7 @@ fn main() {
 fn serve(
   address: net.Address,
   newest: concurrent fn() -> Frozen<Catalog>,
-  save: concurrent fn([Update]) -> List<Reply>?,
+  save: concurrent fn([read Update]) -> List<Reply>?,
 ) {
   cores.each(cores.count(), _ => {
     has_listened = listener.serve(

@@ -109,4 +109,6 @@ pub fn refusal(id: RequestId, reason: RefusalReason, message: Str) -> Reply {
   :refused(Refusal { id, reason, message })
 }
 
+pub fn shutting_down(id: RequestId) -> Reply { refusal(id, :shutting_down, "try another server") }
+
 pub fn Reply.line(self) -> Text { json.encode(self) + "\n" }

@@ -97,7 +97,7 @@ fn Rates.newest_in(self, state: State) -> Frozen<Catalog> {
 
 // Takes or refuses each update in turn, and returns their replies once they're on disk. It's none
 // if it isn't known whether they were saved.
-pub fn Rates.save(self, updates: [Update]) -> List<Reply>? {
+pub fn Rates.save(self, updates: [read Update]) -> List<Reply>? {
   // **Nobody is told `updated` before the store has synced.**
   claim if result is some(replies) and replies.any(reply => reply is :updated(_)) {
     saved_state.Database.change returned _
@@ -126,7 +126,7 @@ pub fn Rates.save(self, updates: [Update]) -> List<Reply>? {
 
 // Sets aside roughly what it takes to save the updates. Each hotel that they name is copied, and
 // each room is copied twice more, for its row and for the store's log.
-fn Rates.memory_for(self, updates: [Update]) -> Reservation? {
+fn Rates.memory_for(self, updates: [read Update]) -> Reservation? {
   newest = @newest()
   var hotels = Set<Text>(), rooms = Set<(Text, Text)>(), rate_count: Size = 0
   for update in updates {
@@ -145,7 +145,7 @@ fn Rates.memory_for(self, updates: [Update]) -> Reservation? {
 }
 
 // The work is isolated, so that if memory runs out after all, the connection lives to say so.
-fn Rates.save_together(self, updates: [Update], _reservation: Reservation) -> List<Reply>? {
+fn Rates.save_together(self, updates: [read Update], _reservation: Reservation) -> List<Reply>? {
   claim if result is some(replies) and replies.any(reply => reply is :updated(_)) {
     saved_state.Database.change returned _
   }
@@ -167,7 +167,7 @@ fn Rates.save_together(self, updates: [Update], _reservation: Reservation) -> Li
   }
 }
 
-fn not_saved(updates: [Update]) -> List<Reply> {
+fn not_saved(updates: [read Update]) -> List<Reply> {
   updates.map(update => refusal(update.id, :not_saved, "try again later"))
 }
 
