@@ -2,12 +2,10 @@
 // common, so a search can keep its own for as long as it runs.
 import json { Json }
 import settings
-import unicode
 import ./change { Change }
 import ./hotel { Hotel, RoomType }
+import ./spelling { city_key }
 import ./terms
-
-const dot_above: Char = '\u{307}'
 
 pub data File is Json { hotels: List<Hotel> }
   where Set.of(hotels.map(each => each.id)).size == hotels.size, "has two hotels with the same id"
@@ -35,7 +33,7 @@ pub fn Catalog.new(file: File, version: Version = 0) -> Catalog {
   Catalog { version, by_city: hotels.group_by(each => city_key(each.city)) }
 }
 
-// Returns a city's hotels in the file's order. The name's case doesn't matter.
+// Returns a city's hotels in the file's order, under any spelling that has the same `city_key`.
 pub fn Catalog.hotels_in(self, city: Str) -> [Frozen<Hotel>] {
   from self
 
@@ -128,31 +126,6 @@ pub fn Catalog.room(self, hotel_id: Str, room_id: Str) -> read RoomType? {
   from self
 
   (try @hotel(hotel_id)).rooms.first_where(room => room.id == room_id)
-}
-
-// Names that differ only in case, in curly apostrophes or in the kind and number of spaces between
-// words have one key. `unicode.name_key` misses two ways of writing capitals: Turkish pairs i with
-// İ and ı with I, and Greek leaves off the accents.
-fn city_key(city: Str) -> Text {
-  var key = "", letter: Char = ' '
-  for c in unicode.nfd(unicode.name_key(city)).chars {
-    if unicode.category(c) is not :nonspacing_mark {
-      letter = plain(c)
-      if not (letter == ' ' and key.ends_with(" ")) { key.push_char(letter) }
-    } else if unicode.script(letter) is not :greek and not (letter == 'i' and c == dot_above) {
-      key.push_char(c)
-    }
-  }
-
-  key
-}
-
-fn plain(c: Char) -> Char {
-  match c {
-    'ı' => 'i'
-    '’' | '‘' => '\''
-    else => if c.is_space() { ' ' } else { c }
-  }
 }
 
 // ## For the claims alone
