@@ -34,7 +34,6 @@ pub State is saved_state.Stored {
 
 pub const database = saved_state.Database<State>.new()
 const only_row = 0
-const bytes_per_rate = 48
 
 pub type Rates {
   file_digest: Text,
@@ -79,6 +78,8 @@ fn State.restore(self, take file: File) -> Catalog {
   var hotels = take file.hotels
   for edit hotel in hotels {
     for at in 0..hotel.rooms.size {
+      // allow(slow-guard): these rates come from the disk, so their order has to be checked. It
+      // takes one pass at the start, as copying them does.
       if @rates.get((hotel.id, hotel.rooms[at].id)) is some(rates) { hotel.rooms[at].rates = rates }
     }
   }
@@ -107,7 +108,8 @@ pub fn Rates.save(self, updates: [read Update]) -> List<Reply>? {
   var replies = List<Reply>(), group_size: Size = updates.size, has_refused = false
   while replies.size < updates.size {
     group = updates[replies.size..].first_items(group_size)
-    if @memory_for(group) is some(reservation) {
+    needed = memory.needed_for(group, @newest())
+    if memory.set_aside(needed) is some(reservation) {
       replies.append(try @save_together(group, reservation))
     } else if group.size > 1 {
       group_size = group.size / 2
@@ -122,26 +124,6 @@ pub fn Rates.save(self, updates: [read Update]) -> List<Reply>? {
   }
 
   replies
-}
-
-// Sets aside roughly what it takes to save the updates. Each hotel that they name is copied, and
-// each room is copied twice more, for its row and for the store's log.
-fn Rates.memory_for(self, updates: [read Update]) -> Reservation? {
-  newest = @newest()
-  var hotels = Set<Text>(), rooms = Set<(Text, Text)>(), rate_count: Size = 0
-  for update in updates {
-    for change in update.changes {
-      if not rooms.add((change.hotel, change.room)) { continue }
-      hotel = newest.hotel(change.hotel) else continue
-      is_first = hotels.add(change.hotel)
-      for room in hotel.rooms {
-        if is_first { rate_count += room.rates.size }
-        if room.id == change.room { rate_count += 2 * room.rates.size }
-      }
-    }
-  }
-
-  memory.set_aside(rate_count * bytes_per_rate)
 }
 
 // The work is isolated, so that if memory runs out after all, the connection lives to say so.
