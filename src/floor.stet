@@ -67,24 +67,3 @@ fn find_extremes(tariff: Tariff) -> Extremes? {
 
   found
 }
-
-// What these rooms cost, leaving out only the extra adults.
-pub spec fn least_price(tariff: Tariff, rooms: [Placement]) -> Int {
-  rooms.sum(room => least_room_price(tariff, room)) + tariff.exact_fees(rooms.size)
-}
-
-pub spec fn least_room_price(tariff: Tariff, room: Placement) -> Int {
-  base_of(tariff, room) + tariff.paid_nights() * room.guests.sum(guest => charge_of(tariff, guest))
-}
-
-pub spec fn base_of(tariff: Tariff, room: Placement) -> Int {
-  if tariff.vacancies.get(room.vacancy) is some(vacancy) {
-    tariff.exact_base(vacancy, vacancy.prices.size)
-  } else {
-    0
-  }
-}
-
-pub spec fn charge_of(tariff: Tariff, guest: Int) -> Int {
-  if tariff.stay.ages.get(guest) is some(age) { tariff.child_charge(age) } else { 0 }
-}

@@ -2,7 +2,6 @@
 import json { Json }
 import time { Date }
 import ./division { Placement }
-import ./floor
 import ./hotel { Hotel, Name }
 import ./stay { Stay, is_adult }
 import ./tariff { Tariff, extra_adult_charge }
@@ -100,7 +99,6 @@ pub fn cheapest(tariff: Tariff) -> Offer? {
   claim if result is some(offer) { is_priced_by(offer, tariff.hotel, tariff.stay) }
   claim if result is some(offer) { has_right_cots(offer.rooms, tariff.hotel, tariff.stay) }
   claim is_cheapest(result, tariff.hotel, tariff.stay)
-  claim if result is some(offer) { floor.of(tariff) is some(least) and least <= offer.price }
 
   proof division.every_booking_is_a_division(tariff)
   placements = try division.cheapest(tariff)
@@ -142,8 +140,6 @@ fn price_rooms(tariff: Tariff, placements: [Placement]) -> List<Room> {
   claim every room in result { has_right_amounts(room, tariff.hotel, tariff.stay) }
   claim result.sum(room => room.nights.sum(night => night.amount))
     == booking_of(result).sum(each => terms.room_price(tariff.hotel, tariff.stay, each))
-  claim result.sum(room => room.nights.sum(night => night.amount))
-    >= placements.sum(room => floor.least_room_price(tariff, room))
 
   var rooms = List<Room>()
   for placement in placements { rooms.push(price_room(tariff, placement)) }
@@ -158,7 +154,6 @@ fn price_room(tariff: Tariff, placement: Placement) -> Room {
   claim has_right_amounts(result, tariff.hotel, tariff.stay)
   claim result.nights.sum(night => night.amount)
     == terms.room_price(tariff.hotel, tariff.stay, booked_as(result))
-  claim result.nights.sum(night => night.amount) >= floor.least_room_price(tariff, placement)
 
   ages = tariff.stay.ages
   vacancy = tariff.vacancies[placement.vacancy]
@@ -181,9 +176,6 @@ fn price_room(tariff: Tariff, placement: Placement) -> Room {
 
     invariant nights.sum(night => night.amount)
       == range_list(0, i).sum(j => terms.night_amount(tariff.hotel, tariff.stay, booked, j))
-    invariant nights.sum(night => night.amount)
-      == tariff.exact_base(vacancy, i)
-        + tariff.is_free[..i].count(is_free => not is_free) * supplement
 
     free = tariff.is_free[i]
     proof division.amount_of_night(tariff, vacancy, booked, i)

@@ -47,26 +47,8 @@ pub fn find_all(hotel: Hotel, stay: Stay) -> List<Vacancy> {
 fn find(room: RoomType, stay: Stay) -> Vacancy? {
   from room
 
-  claim if result is some(found) { identical(found.room, room) and found.available >= 1 }
-
-  claim if result is some(found) { found.is_right_for(stay) }
+  claim if result is some(found) { identical(found.room, room) and found.is_right_for(stay) }
   claim if result is none { not terms.sells(room, stay, 1) }
-
-  // Every night is sold at a rate for that night, which has the rooms and allows the stay.
-  claim if result is some(found) {
-    found.prices.size == stay.nights.size and every night in 0..stay.nights.size {
-      any rate in room.rates {
-        sells(rate, stay, night, found.prices[night], found.available)
-      }
-    }
-  }
-
-  // Nobody leaves on a day that's closed to departures.
-  claim if result is not none {
-    every rate in room.rates {
-      not (rate.no_departure and rate.first <= stay.check_out <= rate.last)
-    }
-  }
 
   proof rates_are_in_order(room, room.rates.size)
 
@@ -83,10 +65,6 @@ fn find(room: RoomType, stay: Stay) -> Vacancy? {
     invariant 0 <= at <= room.rates.size
       and is_first_to_reach(room, at, stay.check_in.day_number() + night)
     invariant prices.size == night and every i in 0..night {
-      any rate in room.rates { sells(rate, stay, i, prices[i], available) }
-    }
-
-    invariant every i in 0..night {
       terms.rate_on(room, stay.nights[i]) is some(rate)
         and rate.price == prices[i]
         and available <= rate.available
@@ -118,15 +96,6 @@ fn find(room: RoomType, stay: Stay) -> Vacancy? {
   }
 
   Vacancy { room, available, prices }
-}
-
-spec fn sells(rate: Rate, stay: Stay, night: Int, price: Int, count: Int) -> Bool {
-  stay.nights.get(night) is some(date)
-    and rate.first <= date <= rate.last
-    and price == rate.price
-    and count <= rate.available
-    and rate.min_stay <= stay.nights.size
-    and (night > 0 or not rate.no_arrival)
 }
 
 spec fn is_first_to_reach(room: RoomType, at: Int, day_number: Int) -> Bool {

@@ -3,6 +3,27 @@ part of floor
 
 import ../vacancy { Vacancy }
 
+// What these rooms cost, leaving out only the extra adults.
+spec fn least_price(tariff: Tariff, rooms: [Placement]) -> Int {
+  rooms.sum(room => least_room_price(tariff, room)) + tariff.exact_fees(rooms.size)
+}
+
+spec fn least_room_price(tariff: Tariff, room: Placement) -> Int {
+  base_of(tariff, room) + tariff.paid_nights() * room.guests.sum(guest => charge_of(tariff, guest))
+}
+
+spec fn base_of(tariff: Tariff, room: Placement) -> Int {
+  if tariff.vacancies.get(room.vacancy) is some(vacancy) {
+    tariff.exact_base(vacancy, vacancy.prices.size)
+  } else {
+    0
+  }
+}
+
+spec fn charge_of(tariff: Tariff, guest: Int) -> Int {
+  if tariff.stay.ages.get(guest) is some(age) { tariff.child_charge(age) } else { 0 }
+}
+
 spec fn is_in_range(best: Extremes) -> Bool {
   best.room_price >= 0 and best.bed_price >= 0 and best.beds >= 1
 }
