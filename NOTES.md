@@ -12,40 +12,27 @@
 9. Once I'm told `updated`, every search that I send includes that update, even after a crash.
 10. A refused update changes nothing.
 11. A child in a cot never makes my party need more rooms or larger ones.
-12. A hotel without `cots_under` gives every guest a bed, so cots change none of its rooms or prices.
+12. A curly apostrophe, or the kind or number of spaces between words, never changes which hotels I'm offered.
 13. An update that the server has no memory for is refused as `not_saved`, changes nothing, and leaves my connection open.
 14. Closing my sending side never delays a request, or drops one in silence.
-15. A curly apostrophe, or the kind or number of spaces between words, never changes which hotels I'm offered.
 
 ## Other rules that a user would notice
-- The free night is every Nth night of the stay, such as the 4th and the 8th, and not the cheapest.
-- The minimum stay of every night in the stay counts, and not only the first night's.
-- A hotel makes one offer, with its cheapest division of the party. So the top results are all different hotels.
-- There's no sign-in. Anyone who can reach the port may search and change rates.
-- Of two divisions at one price, the one with fewer rooms is offered. Otherwise the cheapest wins, even if it puts a couple in two singles.
-- A party keeps the same rooms for the whole stay. Adults, children in beds and children in cots each fill them in the order that they were listed, and a room lists its guests in those three groups.
-- A child under the hotel's `cots_under` gets a cot even if the room has an empty bed.
-- If the cots don't divide evenly among an offer's rooms, the first rooms have one more.
+### Offers
+- A party keeps the same rooms for the whole stay. Adults, children in beds and children in cots each fill them in the order that they were listed, and a room lists its guests in those three groups. If the cots don't divide evenly, the first rooms have one more.
 - Of two offers at one price, the one that was sent first ranks higher. Hotels with equal floors are priced in the file's order.
 - The server doesn't look at today's date, so it prices a stay in the past if the file has rates for it.
 - A quote holds no room, so two searches can be offered the same last one.
 - An age is 0 to 130, an amount in the file is at most 10,000,000,000, and a name is 1 to 200 bytes as it's typed, with all of its spaces.
-- On a connection, 128 searches run at a time, and the rest start in the order that they came. They take turns, a hotel at a time, and one that starts joins at the back.
-- Turns are equal in number and not in time, though starting a search costs as much as about a hundred turns.
-- A settled search keeps its place among the 128 until it's done or canceled.
-- The server admits connections as if each took 16 MB, though 10,000 open searches of a year take about 120 MB. When memory runs out, such connections are reset with no `closing`.
-- Searches aren't cut off to keep room for updates. If they use up the rest of memory, a connection that only sends updates may be reset too.
+
+### Connections
+- The searches that are running on a connection take turns, a hotel at a time, and one that starts joins at the back. Turns are equal in number and not in time, though starting a search costs as much as about a hundred turns. A settled search keeps its place among the 128 until it's done or canceled.
+- The server admits connections as if each took 16 MB, though 10,000 open searches of a year take about 120 MB. So those that it has admitted can still run it out of memory.
 - A client that reads none of its replies for 60 s is reset, with no `closing`. Until then the server takes in 4 MiB more from it, or at most a thousandth of the memory limit once it has sent an update.
-- With STET_UNKNOWN_KEYS=warn, an unknown field in the file is only logged, so a misspelled restriction isn't applied.
-- After SIGTERM, open searches have about 3 s to finish. A connection that still has one is then reset.
-- If the disk can't take an update and nothing was saved, as when the disk or memory is full, the update is refused as `not_saved`. If the server can't tell, it drops the connection with no reply, since a refusal might be untrue.
-- Memory is full for an update if the hotels that it copies would take the server past about three quarters of its limit (STET_MEMORY), or if saving it takes over a connection's 256 MB. So a small update may be taken where a large one isn't.
+
+### Updates
+- `not_saved` means that nothing was saved. If the server can't tell, it drops the connection with no reply, since a refusal might be untrue. It's also the answer if saving takes over a connection's 256 MB, so a small update may be taken where a large one isn't. After a restart on a full disk, it's the answer until there's room, and searches are served meanwhile.
 - An update that changes no value is a new version too.
-- A connection's updates are applied and answered in the order sent. An update never cancels a search or waits for one to finish.
+- A connection's updates are applied in the order sent. An update never cancels a search or waits for one to finish.
 - A search takes the newest version when it starts to run. So one that waits in line may include updates that were sent after it.
 - An update that breaks a rule by itself, such as with a negative price, is `invalid` even during a shutdown or without `--updates`. Only a server that could take it looks for its hotels, rooms and nights.
 - A field of a change can't be `null`, just as in the file.
-- Once a folder holds an update, the server exits with 2 if any byte of the file has changed, even a space. The file's name and date don't count.
-- A second server on a folder that's in use exits with 3. One whose shutdown cuts a save short, as on a stalled disk, may exit with 143.
-- After a restart on a full disk, searches are served, and updates are refused as `not_saved` until there's room.
-- A running search keeps its version's rates in memory. So clients that read very slowly can hold many old copies of the hotels that have changed since.
