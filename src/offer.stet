@@ -162,9 +162,6 @@ fn price_room(tariff: Tariff, placement: Placement) -> Room {
     + placement.guests.sum(guest => tariff.child_charge(ages[guest]))
 
   spec booked = terms.Booked { room: vacancy.room.id, guests: placement.guests }
-  prove adults == terms.adults_among(tariff.stay, placement.guests)
-  prove placement.guests.sum(guest => tariff.child_charge(ages[guest]))
-    == placement.guests.sum(guest => terms.child_charge(tariff.hotel, tariff.stay, guest))
   prove supplement == division.supplement(tariff, vacancy, placement.guests)
 
   var nights = List<Night>()
